@@ -1,0 +1,50 @@
+// The day's fixed facts: the fresh water, the tanks and the schedule of baths.
+
+import ./water { Level, Quality, Water, Liters }
+
+// Minutes from the midnight that begins the day. A night shift runs on past 24:00.
+pub type Minute = Int where 0 <= it < 48 * 60
+
+pub data Tank { name: Text, capacity: Liters, holds: Water = Water {} }
+  where holds.liters <= capacity
+
+// A bath is filled at its start and emptied at its end. The towels carry off what it doesn't leave.
+pub data Bath {
+  name: Text,
+  start: Minute,
+  end: Minute,
+  liters: Liters,
+  limits: Quality,
+  heat_to: Level? = none,
+  leaves: Water,  // as measured when it runs on fresh water
+} where start < end and liters > 0 and leaves.liters <= liters
+
+pub data Day { fresh: Quality, tanks: List<Tank>, baths: List<Bath> }
+
+// Returns the quality of the water that this bath leaves, if it's filled with `received`.
+pub fn Bath.used_quality(self, received: Quality, fresh: Quality) -> Quality {
+  // Passing through a bath never hides the color or the salt that reused water brought.
+  claim result.color == @leaves.quality.color + max(received.color - fresh.color, 0)
+  claim result.salt == @leaves.quality.salt + max(received.salt - fresh.salt, 0)
+  claim result.temp >= @leaves.quality.temp
+  claim if @heat_to is none { result.temp >= received.temp }
+
+  usual = @leaves.quality
+  Quality {
+    color: usual.color + max(received.color - fresh.color, 0),
+    salt: usual.salt + max(received.salt - fresh.salt, 0),
+    // A heated bath follows its own program, whatever it was filled with.
+    temp: if @heat_to is none { max(usual.temp, received.temp) } else { usual.temp },
+  }
+}
+
+// Returns the heat that this bath needs if it's filled at `temp`, in liters times thousandths of a
+// degree.
+pub fn Bath.heating(self, temp: Level) -> Int {
+  target = @heat_to else return 0
+  @liters * max(target - temp, 0)
+}
+
+pub fn clock_text(minute: Minute) -> Text {
+  "{(minute / 60).zero_pad(2)}:{(minute % 60).zero_pad(2)}"
+}

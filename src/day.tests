@@ -1,0 +1,21 @@
+const fresh = Quality { color: 2, salt: 300, temp: 25 }
+
+fn rinse(heat_to: Level?) -> Bath {
+  leaves = Water { liters: 90, quality: Quality { color: 10, salt: 350, temp: 40 } }
+  Bath { name: "rinse", start: 0, end: 1, liters: 100, limits: fresh, heat_to, leaves }
+}
+
+test "a bath on fresh or cleaner water leaves what was measured" {
+  expect rinse(none).used_quality(each(fresh, Quality {}), fresh) == rinse(none).leaves.quality
+}
+
+test "extra color and salt pass through a bath, and heat through an unheated one" {
+  received = Quality { color: 7, salt: 500, temp: 55 }
+  expect rinse(none).used_quality(received, fresh) == Quality { color: 15, salt: 550, temp: 55 }
+  expect rinse(60).used_quality(received, fresh) == Quality { color: 15, salt: 550, temp: 40 }
+}
+
+expect rinse(60).heating(25) == 3500
+expect rinse(60).heating(70) == 0
+expect rinse(none).heating(25) == 0
+expect clock_text(365) == "06:05" and clock_text(1530) == "25:30"
