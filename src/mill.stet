@@ -1,0 +1,225 @@
+// Follows a list of transfers through the mill, and refuses any that breaks a rule. Nothing is
+// printed that hasn't been through here, so the planner doesn't have to be trusted.
+
+import ./day { Day, Minute }
+import ./water { Liters, Mixture, Quality, Water, is_mix_of }
+
+// Tanks and baths are numbered by their positions in the Day.
+pub type Place = fresh | drain | tank(Size) | bath(Size)
+
+pub data Transfer { at: Minute, source: Place, target: Place, liters: Liters } where liters > 0
+
+pub type Violation =
+  | no_such_pipe
+  | out_of_order
+  | off_schedule
+  | not_there
+  | overflow
+  | beyond_limits
+  | unfinished
+
+pub spec fn inflow(log: [Transfer], place: Place) -> Int {
+  log.sum(transfer => if transfer.target == place { transfer.liters } else { 0 })
+}
+
+pub spec fn outflow(log: [Transfer], place: Place) -> Int {
+  log.sum(transfer => if transfer.source == place { transfer.liters } else { 0 })
+}
+
+pub spec fn level(day: Day, log: [Transfer], tank: Size) -> Int {
+  opening = day.tanks.get(tank) else return 0
+  opening.holds.liters + inflow(log, :tank(tank)) - outflow(log, :tank(tank))
+}
+
+// A bath only takes water at its start, and only gives it up at its end.
+pub spec fn is_on_schedule(day: Day, transfer: Transfer) -> Bool {
+  (if transfer.target is :bath(b) { b < day.baths.size and transfer.at == day.baths[b].start })
+    and (if transfer.source is :bath(b) { b < day.baths.size and transfer.at == day.baths[b].end })
+}
+
+pub spec fn is_tolerable(fill: Mixture, limits: Quality) -> Bool {
+  fill.color <= limits.color * fill.liters
+    and fill.salt <= limits.salt * fill.liters
+    and fill.heat <= limits.temp * fill.liters
+}
+
+// All that a bath has been given so far, and how much it has given up.
+pub data Run { fill: Mixture = Mixture {}, released: Liters = 0 }
+
+pub type Mill {
+  pub readonly day: Day,
+  pub readonly log: List<Transfer>,
+  pub readonly tanks: List<Water>,
+  pub readonly runs: List<Run>,
+  pub readonly fresh_in: Int,
+  pub readonly drained: Int,
+} where tanks.size == day.tanks.size and runs.size == day.baths.size
+  // Every liter is accounted for, after every transfer.
+  claim @fresh_in + @day.tanks.sum(tank => tank.holds.liters)
+    == @drained + @tanks.sum(held => held.liters) + @runs.sum(run => run.fill.liters - run.released)
+
+  // The figures are those of the transfers.
+  claim @fresh_in == outflow(@log, :fresh) and @drained == inflow(@log, :drain)
+  claim every t, held in @tanks { held.liters == level(@day, @log, t) }
+  claim every b, run in @runs { run.fill.liters == inflow(@log, :bath(b)) }
+  claim every b, run in @runs { run.released == outflow(@log, :bath(b)) }
+
+  claim every t, held in @tanks { held.liters <= @day.tanks[t].capacity }
+  claim every b, run in @runs {
+    if run.fill.liters == @day.baths[b].liters { is_tolerable(run.fill, @day.baths[b].limits) }
+  }
+
+  claim every transfer in @log { is_on_schedule(@day, transfer) }
+  claim every i in 1..@log.size { @log[i - 1].at <= @log[i].at }
+
+fn Mill.new(day: Day) -> Mill {
+  claim result.day == day and result.log.is_empty()
+  claim every t, held in result.tanks { held == day.tanks[t].holds }
+  claim every run in result.runs { run == Run {} }
+
+  Mill {
+    day,
+    log: [],
+    tanks: day.tanks.map(tank => tank.holds),
+    runs: List.filled(day.baths.size, Run {}),
+    fresh_in: 0,
+    drained: 0,
+  }
+}
+
+fn Mill.has_pipe(self, source: Place, target: Place) -> Bool {
+  match (source, target) {
+    (:fresh, :bath(b)) | (:bath(b), :drain) => b < @runs.size
+    (:tank(t), :bath(b)) | (:bath(b), :tank(t)) => t < @tanks.size and b < @runs.size
+    (:tank(t), :drain) => t < @tanks.size
+    else => false
+  }
+}
+
+// Returns the quality of the water that a transfer would move, or fails if it isn't there to take.
+fn Mill.quality_moved(self, transfer: Transfer) -> Quality {
+  require @has_pipe(transfer.source, transfer.target)
+  claim if succeeds and transfer.source is :fresh { result == @day.fresh }
+  claim if succeeds and transfer.source is :tank(t) { result == @tanks[t].quality }
+  claim if succeeds and transfer.source is :bath(b) {
+    @runs[b].fill.liters == @day.baths[b].liters
+      and result == @day.baths[b].used_quality(@runs[b].fill.quality(), @day.fresh)
+  }
+
+  match transfer.source {
+    :fresh => @day.fresh
+    :drain => fail Violation.no_such_pipe
+    :tank(t) => {
+      if transfer.liters > @tanks[t].liters { fail Violation.not_there }
+      @tanks[t].quality
+    }
+    :bath(b) => {
+      (bath, run) = (@day.baths[b], @runs[b])
+      if transfer.at != bath.end { fail Violation.off_schedule }
+      if run.fill.liters != bath.liters { fail Violation.not_there }
+      if run.released + transfer.liters > bath.leaves.liters { fail Violation.not_there }
+      bath.used_quality(run.fill.quality(), @day.fresh)
+    }
+  }
+}
+
+fn Mill.apply(edit self, transfer: Transfer) {
+  claim @day == old @day
+  claim if succeeds { @log == old @log + [transfer] }
+
+  // The target gets all that's in the water, and nothing else changes quality.
+  claim if succeeds {
+    moved = (old self).quality_moved(transfer)
+    (every t, held in @tanks {
+      if transfer.target == :tank(t) {
+        is_mix_of(held, (old @tanks)[t], transfer.liters, moved)
+      } else {
+        held.quality == (old @tanks)[t].quality
+      }
+    })
+      and (every b, run in @runs {
+        was = (old @runs)[b].fill
+        run.fill == if transfer.target == :bath(b) { was.plus(transfer.liters, moved) } else { was }
+      })
+  }
+
+  if not @has_pipe(transfer.source, transfer.target) { fail Violation.no_such_pipe }
+  if @log.last() is some(last) and transfer.at < last.at { fail Violation.out_of_order }
+  (liters, quality) = (transfer.liters, @quality_moved(transfer))
+
+  match transfer.target {
+    :fresh => fail Violation.no_such_pipe
+    :drain => @drained += liters
+    :tank(t) => {
+      if @tanks[t].liters + liters > @day.tanks[t].capacity { fail Violation.overflow }
+      @tanks[t] = @tanks[t].mixed_with(liters, quality)
+    }
+    :bath(b) => {
+      bath = @day.baths[b]
+      if transfer.at != bath.start { fail Violation.off_schedule }
+      if @runs[b].fill.liters + liters > bath.liters { fail Violation.overflow }
+      fill = @runs[b].fill.plus(liters, quality)
+      if fill.liters == bath.liters and not fill.is_within(bath.limits) {
+        fail Violation.beyond_limits
+      }
+
+      @runs[b].fill = fill
+    }
+  }
+
+  match transfer.source {
+    :fresh => @fresh_in += liters
+    :drain => {}
+    :tank(t) => @tanks[t].liters -= liters
+    :bath(b) => @runs[b].released += liters
+  }
+
+  @log.push(transfer)
+}
+
+pub fn Mill.stored_at_start(self) -> Int { @day.tanks.sum(tank => tank.holds.liters) }
+pub fn Mill.stored(self) -> Int { @tanks.sum(held => held.liters) }
+pub fn Mill.carried_off(self) -> Int { @runs.sum(run => run.fill.liters - run.released) }
+
+// Returns the mill at the end of the day, or fails with the first rule that the transfers break.
+pub fn audit(day: Day, transfers: [Transfer]) -> Mill {
+  claim if succeeds { result.day == day and result.log == transfers }
+  claim if succeeds {
+    result.fresh_in + result.stored_at_start()
+      == result.drained + result.carried_off() + result.stored()
+  }
+
+  claim if succeeds {
+    every b, bath in day.baths {
+      inflow(transfers, :bath(b)) == bath.liters
+        and outflow(transfers, :bath(b)) == bath.leaves.liters
+        and is_tolerable(result.runs[b].fill, bath.limits)
+    }
+  }
+
+  // An operator who stops at any line finds no tank overflowing or overdrawn.
+  claim if succeeds {
+    every done in 0..=transfers.size {
+      every t, tank in day.tanks { 0 <= level(day, transfers[..done], t) <= tank.capacity }
+    }
+  }
+
+  var mill = Mill(day)
+  for at, transfer in transfers {
+    invariant mill.day == day and mill.log == transfers[..at]
+    invariant every done in 0..=at {
+      every t, tank in day.tanks { 0 <= level(day, transfers[..done], t) <= tank.capacity }
+    }
+
+    mill.apply(transfer)
+  }
+
+  for b, bath in day.baths {
+    run = mill.runs[b]
+    if run.fill.liters != bath.liters or run.released != bath.leaves.liters {
+      fail Violation.unfinished
+    }
+  }
+
+  mill
+}

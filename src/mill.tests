@@ -1,0 +1,75 @@
+import ./samples { bath, day_of, limits, quality }
+
+// A rinse from 6:00 to 7:00 leaves 90 of its 100 liters, for a scour from 8:00 to 9:00.
+fn two_baths(scour_limits: Quality = limits(5, 50, 40)) -> Day {
+  var rinse = bath(6, 100, leaves: quality(10, 100, 60))
+  rinse.leaves.liters = 90
+  day_of([60], [rinse, bath(8, 100, scour_limits)])
+}
+
+fn pour(hour: Int, source: Place, target: Place, liters: Liters) -> Transfer {
+  Transfer { at: hour * 60, source, target, liters }
+}
+
+// It fills the tank to the brim, and takes the scour to all three of its limits.
+fn good_plan() -> List<Transfer> {
+  [
+    pour(6, :fresh, :bath(0), 100),
+    pour(7, :bath(0), :tank(0), 60),
+    pour(7, :bath(0), :drain, 30),
+    pour(8, :fresh, :bath(1), 50),
+    pour(8, :tank(0), :bath(1), 50),
+    pour(8, :tank(0), :drain, 3),
+    pour(9, :bath(1), :drain, 100),
+  ]
+}
+
+fn audit_with(line: Int, transfer: Transfer) -> Mill {
+  var plan = good_plan()
+  plan[line] = transfer
+  audit(two_baths(), plan)
+}
+
+test "a good plan balances" {
+  mill = audit(two_baths(), good_plan())
+  expect (mill.fresh_in, mill.drained, mill.carried_off(), mill.stored()) == (150, 133, 10, 7)
+  expect mill.runs[1].fill.quality() == quality(5, 50, 40)
+}
+
+test "each limit is enforced" {
+  day = two_baths(each(limits(4, 50, 40), limits(5, 49, 40), limits(5, 50, 39)))
+  expect audit(day, good_plan()) fails :beyond_limits
+}
+
+test "a tank or a bath can't be overfilled" {
+  expect audit_with(1, pour(7, :bath(0), :tank(0), 61)) fails :overflow
+  expect audit_with(0, pour(6, :fresh, :bath(0), 101)) fails :overflow
+}
+
+test "water can't be taken before it's there" {
+  expect audit_with(0, pour(6, :tank(0), :bath(0), 1)) fails :not_there
+  expect audit_with(0, pour(6, :fresh, :bath(0), 99)) fails :not_there
+  expect audit_with(2, pour(7, :bath(0), :drain, 31)) fails :not_there
+  expect audit_with(5, pour(8, :tank(0), :drain, 11)) fails :not_there
+}
+
+test "the schedule is fixed" {
+  expect audit_with(1, pour(each(6, 8), :bath(0), :tank(0), 60)) fails :off_schedule
+  expect audit_with(3, pour(each(7, 9), :fresh, :bath(1), 50)) fails :off_schedule
+  expect audit_with(5, pour(7, :tank(0), :drain, 3)) fails :out_of_order
+}
+
+test "every bath has to be filled and emptied" {
+  expect audit(two_baths(), good_plan()[..each(0..7)]) fails :unfinished
+}
+
+test "water only goes where there are pipes" {
+  expect audit_with(
+    5,
+    pour(8, :fresh, each(Place.drain, :tank(0), :bath(2)), 1),
+  ) fails :no_such_pipe
+  expect audit_with(
+    5,
+    pour(8, each(Place.drain, :bath(0), :tank(1)), :bath(1), 1),
+  ) fails :no_such_pipe
+}
