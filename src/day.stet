@@ -48,3 +48,20 @@ pub fn Bath.heating(self, temp: Level) -> Int {
 pub fn clock_text(minute: Minute) -> Text {
   "{(minute / 60).zero_pad(2)}:{(minute % 60).zero_pad(2)}"
 }
+
+pub type Action = empty | fill
+
+pub data Event { at: Minute, action: Action, bath: Size }
+
+// Returns every filling and emptying in order. Water that's released in some minute can be used in
+// that same minute, so emptying comes first.
+pub fn Day.events(self) -> List<Event> {
+  var events = List<Event>()
+  for index, bath in @baths {
+    events.push(Event { at: bath.start, action: :fill, bath: index })
+    events.push(Event { at: bath.end, action: :empty, bath: index })
+  }
+
+  events.sort_by(event => (event.at, event.action is :fill))
+  events
+}

@@ -19,3 +19,10 @@ expect rinse(60).heating(25) == 3500
 expect rinse(60).heating(70) == 0
 expect rinse(none).heating(25) == 0
 expect clock_text(365) == "06:05" and clock_text(1530) == "25:30"
+
+test "events are in order of time, with emptying before filling" {
+  baths = [Bath { ..rinse(none), start: 5, end: 9 }, Bath { ..rinse(none), start: 1, end: 5 }]
+  events = Day { fresh, tanks: [], baths: copy baths }.events()
+  expect events.map(event => "{event.at} {event.action} {event.bath}").join(", ")
+    == "1 fill 1, 5 empty 1, 5 fill 0, 9 empty 0"
+}

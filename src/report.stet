@@ -1,0 +1,133 @@
+// Writes the operators' instructions and the day's savings, from an audited mill.
+
+import unicode
+import ./day { Day, clock_text }
+import ./mill { Mill, Place }
+import ./water { Level }
+
+type Reading = Decimal(3)
+type Kwh = Decimal(1)
+
+const joules_per_liter_degree = 4186
+const joules_per_kwh = 3_600_000
+
+fn exact_text(level: Level) -> Text { Reading.units(level).text().without_trailing_zeros() }
+
+// Keeps one decimal place of a level over 10. It rounds down, so that a bath that's within its
+// limit never looks as if it weren't.
+fn short_text(level: Level) -> Text {
+  exact_text(if level > 10_000 { level - level % 100 } else { level })
+}
+
+fn place_name(day: Day, place: Place) -> Text {
+  match place {
+    :fresh => "fresh water"
+    :drain => "drain"
+    :tank(t) => day.tanks[t].name
+    :bath(b) => day.baths[b].name
+  }
+}
+
+// A line that uses a tank gives its new level, and one that completes a bath gives the mixture.
+fn instructions(mill: Mill) -> Text {
+  var rows: List<List<Text>> = [
+    ["Time", "Liters", "From", "To", "Tank after", "Color", "Salt", "°C"],
+  ]
+  var levels = mill.day.tanks.map(tank => Int(tank.holds.liters))
+  var unfilled = mill.day.baths.map(bath => Int(bath.liters))
+  for transfer in mill.log {
+    var level = "", mixture = List<Text>()
+    if transfer.source is :tank(t) {
+      levels[t] -= transfer.liters
+      level = levels[t].with_commas()
+    }
+
+    if transfer.target is :tank(t) {
+      levels[t] += transfer.liters
+      level = levels[t].with_commas()
+    }
+
+    if transfer.target is :bath(b) {
+      unfilled[b] -= transfer.liters
+      if unfilled[b] == 0 {
+        quality = mill.runs[b].fill.quality()
+        mixture = [short_text(quality.color), short_text(quality.salt), short_text(quality.temp)]
+      }
+    }
+
+    (source, target) =
+      (place_name(mill.day, transfer.source), place_name(mill.day, transfer.target))
+    row: List<Text> = [
+      clock_text(transfer.at),
+      transfer.liters.with_commas(),
+      source,
+      target,
+      level,
+    ]
+    rows.push(if level.is_empty() and mixture.is_empty() { copy row[..4] } else { row + mixture })
+  }
+
+  unicode.format_table(rows, [:left, :right, :left, :left, :right, :right, :right, :right])
+}
+
+fn percent(part: Int, whole: Int) -> Text {
+  if whole == 0 { "-" } else { "{(100.0 * F64(part) / F64(whole)).to_fixed(1)}%" }
+}
+
+// Converts from the unit of Bath.heating, to the nearest tenth of a kilowatt-hour.
+fn kwh(heating: i128) -> Kwh {
+  joules = heating * joules_per_liter_degree / 1000
+  Kwh.units(Int((joules * 10 + joules_per_kwh / 2) / joules_per_kwh))
+}
+
+fn water_row(mill: Mill) -> List<Text> {
+  usual = mill.day.baths.sum(bath => Int(bath.liters))
+  saved = usual - mill.fresh_in
+  figures = [usual, mill.fresh_in, saved].map(liters => liters.with_commas())
+  ["Fresh water (L)"] + figures + [percent(saved, usual)]
+}
+
+fn heating_row(mill: Mill) -> List<Text> {
+  var on_fresh = i128(0), as_planned = i128(0)
+  for b, bath in mill.day.baths {
+    on_fresh += bath.heating(mill.day.fresh.temp)
+    as_planned += bath.heating(mill.runs[b].fill.quality().temp)
+  }
+
+  (usual, planned) = (kwh(on_fresh), kwh(as_planned))
+  saved = usual - planned
+  figures = [usual, planned, saved].map(energy => energy.text().with_commas())
+  ["Heating (kWh)"] + figures + [percent(saved.units, usual.units)]
+}
+
+fn savings(mill: Mill) -> Text {
+  heading: List<Text> = ["", "Without reuse", "With this plan", "Saved"]
+  rows = [heading, water_row(mill), heating_row(mill)]
+  unicode.format_table(rows, [:left, :right, :right, :right, :right])
+}
+
+fn balance(mill: Mill) -> Text {
+  opening = mill.stored_at_start()
+  from_tanks = if opening > 0 { " + {opening.with_commas()} stored at the start" } else { "" }
+  "{mill.fresh_in.with_commas()} fresh{from_tanks} = {mill.drained.with_commas()} drained"
+    + " + {mill.carried_off().with_commas()} carried off"
+    + " + {mill.stored().with_commas()} still stored\n"
+}
+
+// These figures are exact, so that they can be copied into tomorrow's file.
+fn leftovers(mill: Mill) -> Text {
+  var lines = ""
+  for t, held in mill.tanks {
+    if held.liters == 0 { continue }
+    lines.add("{mill.day.tanks[t].name} is left with {held.liters.with_commas()} L: ")
+    lines.add("color {exact_text(held.quality.color)}, salt {exact_text(held.quality.salt)}, ")
+    lines.add("{exact_text(held.quality.temp)} °C\n")
+  }
+
+  lines
+}
+
+pub fn report(mill: Mill) -> Text {
+  "TRANSFERS, IN ORDER\n{instructions(mill)}\nSAVINGS\n{savings(mill)}\n"
+    + "WATER BALANCE (L)\n{balance(mill)}{leftovers(mill)}"
+}

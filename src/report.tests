@@ -1,0 +1,47 @@
+import ./mill { Transfer, audit }
+import ./samples { bath, day_of, limits, quality }
+import ./water { Water }
+
+test "a plan with reuse is printed in full" {
+  var day = day_of(
+    [1500],
+    [bath(6, 2000, leaves: quality(10, 100, 60)), bath(24, 3000, limits(5, 50), heat_to: 50)],
+  )
+
+  day.tanks[0].holds = Water { liters: 100, quality: quality(0) }
+  day.baths[0].leaves.liters = 1800
+  transfers = [
+    Transfer { at: 360, source: :fresh, target: :bath(0), liters: 2000 },
+    Transfer { at: 420, source: :bath(0), target: :tank(0), liters: 1400 },
+    Transfer { at: 420, source: :bath(0), target: :drain, liters: 400 },
+    Transfer { at: 1440, source: :fresh, target: :bath(1), liters: 1800 },
+    Transfer { at: 1440, source: :tank(0), target: :bath(1), liters: 1200 },
+    Transfer { at: 1500, source: :bath(1), target: :drain, liters: 3000 },
+  ]
+
+  expect report(audit(day, transfers)) == """
+    TRANSFERS, IN ORDER
+    Time   Liters  From          To            Tank after  Color  Salt    °C
+    06:00   2,000  fresh water   bath at 6                     0     0    20
+    07:00   1,400  bath at 6     tank of 1500       1,500
+    07:00     400  bath at 6     drain
+    24:00   1,800  fresh water   bath at 24
+    24:00   1,200  tank of 1500  bath at 24           300  3.734  37.3  34.9
+    25:00   3,000  bath at 24    drain
+
+    SAVINGS
+                     Without reuse  With this plan  Saved
+    Fresh water (L)          5,000           3,800  1,200  24.0%
+    Heating (kWh)            104.7            52.6   52.1  49.8%
+
+    WATER BALANCE (L)
+    3,800 fresh + 100 stored at the start = 3,400 drained + 200 carried off + 300 still stored
+    tank of 1500 is left with 300 L: color 9.334, salt 93.334, 57.334 °C
+
+    """
+}
+
+test "a day with no baths has no percentages" {
+  expect report(audit(day_of([], []), []))
+    .contains("Fresh water (L)              0               0      0  -\n")
+}
