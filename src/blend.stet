@@ -1,0 +1,153 @@
+// Chooses how much one bath should draw from each tank. That's a small linear program, since color,
+// salt and heat all mix in proportion. Solving it whole finds blends that no tank allows by itself,
+// such as salty clear water with tinted sweet water.
+
+import arrays
+import ./day { Bath }
+import ./water { Liters, Mixture, Quality }
+
+// Water that a tank can spare, and what each liter of it is worth in this bath.
+pub data Offer { tank: Size, liters: Liters, quality: Quality, worth: F64 }
+
+// The bath's volume, and then its limits on color, salt and temperature.
+const limit_count = 4
+
+const tolerance = 1e-9
+
+// What a liter of this water uses up of each limit, in place of a liter of fresh water.
+fn costs(quality: Quality, fresh: Quality) -> [Int; limit_count] {
+  [1, quality.color - fresh.color, quality.salt - fresh.salt, quality.temp - fresh.temp]
+}
+
+// How far a bath of fresh water is from each limit.
+fn allowances(bath: Bath, fresh: Quality) -> [Int; limit_count] {
+  arrays.map(costs(bath.limits, fresh), per_liter => per_liter * bath.liters)
+}
+
+// A simplex tableau. It has a column for each offer and then one of right-hand sides, and a row for
+// each limit, one for each offer's size and then the objective. The search solves millions of
+// these, so one Blender's memory serves them all.
+pub type Blender {
+  cells: List<F64> = [],
+  column_variables: List<Int> = [],  // Offers' liters are numbered first, and then slacks.
+  row_variables: List<Int> = [],
+}
+
+pub fn Blender.new() -> Blender { Blender {} }
+
+fn Blender.set_up(edit self, offers: [Offer], bath: Bath, fresh: Quality) {
+  (count, width, height) = (offers.size, offers.size + 1, limit_count + offers.size)
+  @cells.clear()
+  @cells.grow_by((height + 1) * width, 0.0)
+  for row, allowance in allowances(bath, fresh) { @cells[row * width + count] = F64(allowance) }
+
+  for column, offer in offers {
+    for row, cost in costs(offer.quality, fresh) { @cells[row * width + column] = F64(cost) }
+    @cells[(limit_count + column) * width + column] = 1.0
+    @cells[(limit_count + column) * width + count] = F64(offer.liters)
+    @cells[height * width + column] = -offer.worth
+  }
+
+  @column_variables.clear()
+  for column in 0..count { @column_variables.push(column) }
+  @row_variables.clear()
+  for row in 0..height { @row_variables.push(count + row) }
+}
+
+// Returns the row and column of a pivot that improves the blend, or none if it's the best.
+fn Blender.next_pivot(self) -> (Int, Int)? {
+  (count, height) = (@column_variables.size, @row_variables.size)
+  width = count + 1
+  objective = @cells[height * width..][..count]
+  column = try objective.find_min_by(cost => cost)
+  if objective[column] > -tolerance { return none }
+
+  var tightest: Int? = none, room = F64.infinity()
+  for row in 0..height {
+    (rate, left) = (@cells[row * width + column], @cells[row * width + count])
+    if rate > tolerance and left < room * rate {
+      tightest = row
+      room = left / rate
+    }
+  }
+
+  (try tightest, column)
+}
+
+fn Blender.pivot(edit self, row: Int, column: Int) {
+  width = @column_variables.size + 1
+  inverse = 1.0 / @cells[row * width + column]
+  @cells[row * width + column] = 1.0
+  for at in 0..width { @cells[row * width + at] *= inverse }
+
+  for other in 0..=@row_variables.size {
+    factor = @cells[other * width + column]
+    if other == row or factor == 0.0 { continue }
+    @cells[other * width + column] = 0.0
+    for at in 0..width {
+      @cells[other * width + at] -= factor * @cells[row * width + at]
+    }
+  }
+
+  swap(edit @column_variables[column], edit @row_variables[row])
+}
+
+// Returns the liters of an offer in the current blend, rounded down to a whole number.
+fn Blender.liters_of(self, index: Int, offered: Liters) -> Liters {
+  row = @row_variables.find(index) else return 0
+  count = @column_variables.size
+  (@cells[row * (count + 1) + count] + 1e-6).to_int_clamped(0, offered)
+}
+
+// Returns a limit that these draws break, and by how much, in exact arithmetic.
+fn broken_limit(draws: [Offer], bath: Bath, fresh: Quality) -> (Int, Int)? {
+  for limit, allowance in allowances(bath, fresh) {
+    used = draws.sum(draw => draw.liters * costs(draw.quality, fresh)[limit])
+    if used > allowance { return (limit, used - allowance) }
+  }
+
+  none
+}
+
+// Rounding down a tank that was diluting another can break a limit, so this cuts the worst offender
+// until all hold. Two limits can push each other down for a long time, so the cuts keep growing.
+fn cut_to_fit(edit draws: [Offer], bath: Bath, fresh: Quality) {
+  var rounds = 0
+  while broken_limit(draws, bath, fresh) is some((limit, excess)) {
+    worst = draws.find_max_by(draw => if draw.liters > 0 {
+      costs(draw.quality, fresh)[limit]
+    } else {
+      0
+    }) else panic("fresh water is within every bath's limits")
+
+    cut = max(excess.ceil_div(costs(draws[worst].quality, fresh)[limit]), 1 << min(rounds / 4, 30))
+    draws[worst].liters -= min(cut, draws[worst].liters)
+    rounds += 1
+  }
+}
+
+// Cuts each offer down to what the bath should draw, leaving out draws of under `smallest` liters.
+pub fn Blender.choose(edit self, edit offers: [Offer], bath: Bath, fresh: Quality, smallest: Int) {
+  @set_up(offers, bath, fresh)
+
+  // Ties can make the simplex method circle. Every blend on its way is allowed, so it can just
+  // stop.
+  for _ in 0..4 * @row_variables.size {
+    (row, column) = @next_pivot() else break
+    @pivot(row, column)
+  }
+
+  for index, edit offer in offers {
+    liters = @liters_of(index, offer.liters)
+    offer.liters = if liters < smallest { 0 } else { liters }
+  }
+
+  cut_to_fit(edit offers, bath, fresh)
+}
+
+// Returns what a bath holds once fresh water has made up the rest.
+pub fn topped_up(draws: [Offer], bath: Bath, fresh: Quality) -> Mixture {
+  var fill = Mixture {}
+  for draw in draws { fill = fill.plus(draw.liters, draw.quality) }
+  fill.plus(bath.liters - fill.liters, fresh)
+}

@@ -1,0 +1,78 @@
+import ./samples { bath, limits, quality }
+
+fn offer(liters: Liters, water: Quality, worth: F64 = 1.0) -> Offer {
+  Offer { tank: 0, liters, quality: water, worth }
+}
+
+fn drawn(
+  offers: [Offer],
+  target: Bath,
+  fresh: Quality = quality(0),
+  smallest: Int = 1,
+) -> List<Int> {
+  var draws = copy offers, blender = Blender()
+  blender.choose(edit draws, target, fresh, smallest)
+  expect topped_up(draws, target, fresh).is_within(target.limits)
+  draws.map(draw => Int(draw.liters))
+}
+
+test "one tank is drawn until it, the bath or a limit runs out" {
+  target = bath(6, 1000, limits(10, 100, 40))
+  expect drawn([offer(300, quality(1))], target) == [300]
+  expect drawn([offer(5000, quality(1))], target) == [1000]
+  expect drawn([offer(5000, quality(30))], target) == [333]
+  expect drawn([offer(5000, quality(1, 400))], target) == [250]
+  expect drawn([offer(5000, quality(1, 0, 60))], target) == [500]
+}
+
+test "salty clear water and tinted sweet water dilute each other" {
+  offers = [offer(1000, quality(0, 200)), offer(1000, quality(20, 0))]
+  expect drawn(offers, bath(6, 1000, limits(10, 100))) == [500, 500]
+}
+
+test "the water that's worth more goes first" {
+  offers = [offer(800, quality(0)), offer(800, quality(0), 1.3)]
+  expect drawn(offers, bath(6, 1000)) == [200, 800]
+}
+
+test "a draw that's too small is left out, with what it would have diluted" {
+  offers = [offer(9, quality(0, 0)), offer(500, quality(0, 200))]
+  target = bath(6, 1000, limits(0, 110))
+  expect drawn(offers, target, quality(0, 100)) == [9, 109]
+  expect drawn(offers, target, quality(0, 100), smallest: 10) == [0, 100]
+}
+
+test "a huge bath with no room at either limit is settled quickly" {
+  offers = [offer(10_000_000, quality(1, 999_983)), offer(10_000_000, quality(999_983, 1))]
+  _ = drawn(offers, bath(6, 1_000_000_000, limits(499_992, 499_991)), quality(499_992, 499_991))
+}
+
+type Small = Int where 0 <= it <= 9
+
+test "no choice of whole liters does much better" (
+  waters: [(Small, Small, Small); 3],
+  fresh_levels: (Small, Small),
+  margins: (Small, Small),
+) {
+  fresh = quality(fresh_levels.0, fresh_levels.1)
+  target = bath(6, 20, limits(fresh_levels.0 + margins.0, fresh_levels.1 + margins.1))
+  offers = waters.map(((liters, color, salt)) => offer(liters, quality(color * 3, salt * 3)))
+  total = drawn(offers, target, fresh).sum()
+
+  // Rounding down loses under a liter from each tank, unless a tank is cleaner than fresh water.
+  if offers.any(one => one.quality.color < fresh.color or one.quality.salt < fresh.salt) { return }
+  for a in 0..=offers[0].liters {
+    for b in 0..=offers[1].liters {
+      for c in 0..=offers[2].liters {
+        if a + b + c > 20 { continue }
+        fill = Mixture {}
+          .plus(a, offers[0].quality)
+          .plus(b, offers[1].quality)
+          .plus(c, offers[2].quality)
+        if fill.plus(20 - a - b - c, fresh).is_within(target.limits) {
+          expect a + b + c < total + 3
+        }
+      }
+    }
+  }
+}
