@@ -1,24 +1,10 @@
-// Decides where the water goes. So far it runs every bath on fresh water.
+// Decides where the water goes. So far it only uses up what the tanks begin with.
 
 import ./day { Day }
 import ./mill { Transfer }
+import ./router { Router }
 
 pub fn plan(day: Day) -> List<Transfer> {
-  var transfers = List<Transfer>()
-  for event in day.events() {
-    (at, bath) = (event.at, day.baths[event.bath])
-    if event.action is :fill {
-      transfers.push(Transfer {
-        at,
-        source: :fresh,
-        target: :bath(event.bath),
-        liters: bath.liters,
-      })
-    } else if bath.leaves.liters > 0 {
-      liters = bath.leaves.liters
-      transfers.push(Transfer { at, source: :bath(event.bath), target: :drain, liters })
-    }
-  }
-
-  transfers
+  var router = Router(day)
+  router.transfers(router.usual_choices())
 }

@@ -1,0 +1,147 @@
+// Turns the planner's choices into transfers, and scores them. Choices are only upper bounds, so
+// any choices at all give a plan that keeps the rules, and the search can change them freely.
+
+import ./blend { Blender, Offer, topped_up }
+import ./day { Day, Event }
+import ./mill { Transfer }
+import ./water { Liters, Quality, Water, max_liters }
+
+// What one event may do with one tank.
+pub data Choice {
+  moves: Liters,               // the most to draw from the tank, or to save in it
+  keeps: Liters = max_liters,  // before a save, the tank is drained down to this
+}
+
+// A score is in liters of fresh water saved. Storing costs a little, so that water that nobody will
+// use goes straight to the drain.
+const cost_per_stored_liter = 0.01
+
+pub type Router {
+  pub readonly day: Day,
+  pub readonly events: List<Event>,
+  pub readonly typical_liters: Liters,
+  received: List<Quality>,  // what each bath was last filled with
+  offers: List<Offer> = [],
+  blender: Blender,
+}
+
+pub fn Router.new(day: Day) -> Router {
+  sizes = day.baths.map(bath => bath.liters).sorted()
+  Router {
+    day,
+    events: day.events(),
+    typical_liters: if sizes.is_empty() { 0 } else { sizes[sizes.size / 2] },
+    received: List.filled(day.baths.size, day.fresh),
+    blender: Blender(),
+  }
+}
+
+// An operator has to carry out each transfer, so one has to save this many liters to be worth it.
+fn Router.transfer_cost(self) -> F64 { F64(@typical_liters) / 100.0 }
+
+// Left alone, a bath draws all that it can, and saves nothing.
+pub fn Router.usual_choice(self, event: Size) -> Choice {
+  Choice { moves: if @events[event].action is :fill { max_liters } else { 0 } }
+}
+
+// Returns a row for each event, with a choice for each tank.
+pub fn Router.usual_choices(self) -> List<List<Choice>> {
+  List.filled_by(@events.size, event => List.filled(@day.tanks.size, @usual_choice(event)))
+}
+
+pub fn Router.opening_tanks(self) -> List<Water> { @day.tanks.map(tank => tank.holds) }
+
+// Fresh water goes in first, so that the towels never sit in reused water that's yet to be diluted.
+fn Router.fill(
+  edit self,
+  event: Event,
+  row: [Choice],
+  edit tanks: [Water],
+  emit: fn(Transfer),
+) -> F64 {
+  (at, b) = (event.at, event.bath)
+  bath = @day.baths[b]
+  @offers.clear()
+  for tank, held in tanks {
+    liters = min(held.liters, row[tank].moves)
+    if liters > 0 {
+      @offers.push(Offer { tank, liters, quality: held.quality, worth: 1.0 })
+    }
+  }
+
+  @blender.choose(edit @offers, bath, @day.fresh, @typical_liters / 100)
+  @received[b] = topped_up(@offers, bath, @day.fresh).quality()
+
+  reused = @offers.sum(draw => Int(draw.liters))
+  if reused < bath.liters {
+    emit(Transfer { at, source: :fresh, target: :bath(b), liters: bath.liters - reused })
+  }
+
+  for draw in @offers {
+    if draw.liters == 0 { continue }
+    tanks[draw.tank].liters -= draw.liters
+    emit(Transfer { at, source: :tank(draw.tank), target: :bath(b), liters: draw.liters })
+  }
+
+  F64(reused)
+}
+
+fn Router.empty(self, event: Event, row: [Choice], edit tanks: [Water], emit: fn(Transfer)) -> F64 {
+  (at, b) = (event.at, event.bath)
+  bath = @day.baths[b]
+  quality = bath.used_quality(@received[b], @day.fresh)
+  var left = bath.leaves.liters
+  for t, edit held in tanks {
+    kept = min(held.liters, row[t].keeps)
+    liters = min(min(left, row[t].moves), @day.tanks[t].capacity - kept)
+    if liters == 0 { continue }
+
+    if kept < held.liters {
+      emit(Transfer { at, source: :tank(t), target: :drain, liters: held.liters - kept })
+    }
+
+    held = Water { liters: kept, quality: held.quality }.mixed_with(liters, quality)
+    left -= liters
+    emit(Transfer { at, source: :bath(b), target: :tank(t), liters })
+  }
+
+  if left > 0 {
+    emit(Transfer { at, source: :bath(b), target: :drain, liters: left })
+  }
+
+  -cost_per_stored_liter * F64(bath.leaves.liters - left)
+}
+
+// Runs the events from `first` up to `end`, and returns their score. The earlier events must have
+// been run since their choices last changed, and `tanks` must be as they left it.
+pub fn Router.run(
+  edit self,
+  choices: [List<Choice>],
+  first: Size,
+  end: Size,
+  edit tanks: [Water],
+  emit: fn(Transfer),
+) -> F64 {
+  var score = 0.0, transfers = 0
+  for index in first..end {
+    event = @events[index]
+    score += match event.action {
+      :fill => @fill(event, choices[index], edit tanks, transfer => {
+        transfers += 1
+        emit(transfer)
+      })
+      :empty => @empty(event, choices[index], edit tanks, transfer => {
+        transfers += 1
+        emit(transfer)
+      })
+    }
+  }
+
+  score - F64(transfers) * @transfer_cost()
+}
+
+pub fn Router.transfers(edit self, choices: [List<Choice>]) -> List<Transfer> {
+  var transfers = List<Transfer>(), tanks = @opening_tanks()
+  _ = @run(choices, 0, @events.size, edit tanks, transfer => transfers.push(transfer))
+  transfers
+}

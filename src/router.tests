@@ -1,0 +1,33 @@
+import random
+import ./mill { audit }
+import ./samples { bath, day_of, limits, quality, random_day }
+
+test "a save stops at the brim, after draining the tank as far as it's told" {
+  day = day_of(
+    [80],
+    [bath(1, 100, leaves: quality(40)), bath(3, 100, leaves: quality(8)), bath(5, 100, limits(8))],
+  )
+
+  var router = Router(day)
+  var choices = router.usual_choices()
+  choices[1][0] = Choice { moves: 50 }
+  choices[3][0] = Choice { moves: 100, keeps: 20 }
+  expect router.transfers(choices).map(it => "{it.source} {it.liters} {it.target}").join(", ")
+    == "fresh 100 bath(0), bath(0) 50 tank(0), bath(0) 50 drain, fresh 100 bath(1), "
+      + "tank(0) 30 drain, bath(1) 60 tank(0), bath(1) 40 drain, "
+      + "fresh 50 bath(2), tank(0) 50 bath(2), bath(2) 100 drain"
+}
+
+test "any choices at all pass the audit" (seed: Int) {
+  day = random_day(seed, 20)
+  var router = Router(day), rng = random.new(seed)
+  var choices = router.usual_choices()
+  for edit row in choices {
+    for t, edit choice in row {
+      amounts = [0, rng.below(day.tanks[t].capacity), max_liters, max_liters]
+      choice = Choice { moves: amounts[rng.below(4)], keeps: amounts[rng.below(4)] }
+    }
+  }
+
+  _ = audit(day, router.transfers(choices))
+}
