@@ -1,10 +1,141 @@
-// Decides where the water goes. So far it only uses up what the tanks begin with.
+// Decides what to save, mix and reuse. Mixing in tanks makes the exact problem nonconvex, so this
+// is a search: simulated annealing, over a window that slides through the day.
 
+import random
 import ./day { Day }
 import ./mill { Transfer }
-import ./router { Router }
+import ./router { Choice, Router }
+import ./water { Liters, Water, max_liters }
 
-pub fn plan(day: Day) -> List<Transfer> {
-  var router = Router(day)
-  router.transfers(router.usual_choices())
+// One pass through the day, with windows that overlap by half.
+type Sweep {
+  width: Size,    // how many events may change at a time
+  horizon: Size,  // how many are scored
+  trials: Int,    // for each window, and each unit of effort
+  boldness: F64,  // the loss that it will risk at first, as a share of a typical bath
+}
+
+// How many events a change is followed for at most. This keeps the time linear in the day's size.
+const far_horizon = 1000
+
+// These figures did best on days from test/make_day.py. The last sweep finds uses for water that
+// are too far off for the others to see.
+const sweeps = [
+  Sweep { width: 48, horizon: 72, trials: 600, boldness: 0.2 },
+  Sweep { width: 48, horizon: 72, trials: 600, boldness: 0.1 },
+  Sweep { width: 48, horizon: 72, trials: 600, boldness: 0.1 },
+  Sweep { width: 48, horizon: 96, trials: 600, boldness: 0.05 },
+  Sweep { width: 8, horizon: far_horizon, trials: 15, boldness: 0.0 },
+]
+
+type Search {
+  router: Router,
+  choices: List<List<Choice>>,
+  rng: random.Rng = random.new(1),  // The seed is fixed, so a day always gets the same plan.
+}
+
+// The events from `first` up to `end` may change, and those up to `horizon` are scored.
+type Window { first: Size, end: Size, horizon: Size, tanks: List<Water> }
+
+fn Search.score(edit self, window: Window) -> F64 {
+  var tanks = copy window.tanks
+  @router.run(@choices, window.first, window.horizon, edit tanks, _ => {})
+}
+
+// Returns a random amount from 0 to `most`, which is often close to `liters`.
+fn Search.nudged(edit self, liters: Liters, most: Liters) -> Liters {
+  reach = max(most >> @rng.below(7), 1)
+  (min(liters, most) + @rng.below(2 * reach + 1) - reach).clamp(0, most)
+}
+
+// Makes a random change to one event's choices.
+fn Search.vary(edit self, index: Size) {
+  event = @router.events[index]
+  tank = @rng.below(@router.day.tanks.size)
+  capacity = @router.day.tanks[tank].capacity
+  bath = @router.day.baths[event.bath]
+  most = min(capacity, if event.action is :fill { bath.liters } else { bath.leaves.liters })
+
+  var choice = @choices[index][tank]
+  match @rng.below(if event.action is :fill { 3 } else { 6 }) {
+    0 => choice = Choice { moves: 0 }
+    1 => choice = Choice { moves: max_liters }
+    2 => choice.moves = @nudged(choice.moves, most)
+    3 => choice = Choice { moves: max_liters, keeps: @nudged(choice.keeps, capacity) }
+    else => {
+      // Save in this tank alone, after emptying it, making room in it or leaving it as it is.
+      for edit other in @choices[index] { other = Choice { moves: 0 } }
+      choice = Choice { moves: max_liters, keeps: [0, capacity - most, max_liters][@rng.below(3)] }
+    }
+  }
+
+  @choices[index][tank] = choice
+}
+
+// A choice that does nothing now would get in the way of later changes, so ties go to usual ones.
+fn Search.is_plainer(self, index: Size, before: [Choice]) -> Bool {
+  usual = @router.usual_choice(index)
+  @choices[index].count(choice => choice == usual) > before.count(choice => choice == usual)
+}
+
+fn Search.anneal(edit self, window: Window, trials: Int, boldness: F64) {
+  var current = @score(window)
+  var best = current, best_choices = copy @choices[window.first..window.end]
+  for trial in 0..trials {
+    index = window.first + @rng.below(window.end - window.first)
+    before = copy @choices[index]
+    @vary(index)
+    if @choices[index] == before { continue }
+
+    score = @score(window)
+    risk = boldness * F64(@router.typical_liters) * 0.01.pow(F64(trial) / F64(trials))
+    is_accepted = if score == current {
+      @is_plainer(index, before)
+    } else {
+      score > current or @rng.float() < ((score - current) / risk).exp()
+    }
+
+    if not is_accepted {
+      @choices[index] = before
+      continue
+    }
+
+    current = score
+    if current >= best {
+      best = current
+      best_choices = copy @choices[window.first..window.end]
+    }
+  }
+
+  for offset, row in best_choices { @choices[window.first + offset] = row }
+}
+
+// Calls `improve` with each window in turn.
+fn Search.slide(edit self, width: Size, horizon: Size, improve: fn(edit Search, Window)) {
+  count = @choices.size
+  var window = Window { first: 0, end: 0, horizon: 0, tanks: @router.opening_tanks() }
+  while window.first < count {
+    window.end = min(window.first + width, count)
+    window.horizon = min(window.first + horizon, count)
+    improve(edit self, window)
+
+    next = min(window.first + width.ceil_div(2), count)
+    _ = @router.run(@choices, window.first, next, edit window.tanks, _ => {})
+    window.first = next
+  }
+}
+
+// The time that it takes is in proportion to `effort`.
+pub fn plan(day: Day, effort: Int = 10) -> List<Transfer> {
+  router = Router(day)
+  var search = Search { choices: router.usual_choices(), router }
+  if not day.tanks.is_empty() {
+    for sweep in sweeps {
+      search.slide(sweep.width, sweep.horizon, (edit state, window) => {
+        state.anneal(window, sweep.trials * effort, sweep.boldness)
+      })
+    }
+  }
+
+  search.router.transfers(search.choices)
 }

@@ -1,0 +1,70 @@
+import ./day { Bath }
+import ./mill { Mill, audit }
+import ./samples { bath, day_of, limits, quality, random_day }
+
+fn planned(day: Day) -> Mill { audit(day, plan(day, effort: 2)) }
+
+fn liters_saved(day: Day) -> Int {
+  day.baths.sum(one => Int(one.liters)) - planned(day).fresh_in
+}
+
+test "a white rinse fills a later bath, even one that starts in the same minute" {
+  day = day_of([5000], [bath(6, 1000, leaves: quality(2)), bath(each(7, 20), 1000, limits(5))])
+  expect liters_saved(day) == 1000
+}
+
+test "nothing is reused without a tank, or before it's released" {
+  rinse = bath(6, 1000, leaves: quality(2))
+  expect liters_saved(day_of([], [rinse, bath(8, 1000, limits(5))])) == 0
+  expect liters_saved(day_of([5000], [rinse, Bath { ..bath(7, 1000, limits(5)), start: 419 }])) == 0
+}
+
+test "small tanks share one bath's water" {
+  day = day_of([300, 400], [bath(6, 1000, leaves: quality(2)), bath(8, 1000, limits(5))])
+  expect liters_saved(day) == 700
+}
+
+test "dark water is kept out of a tank that a pale shade needs" {
+  day = day_of(
+    [2000, 2000],
+    [
+      bath(6, 1000, leaves: quality(2)),
+      bath(7, 1000, leaves: quality(900)),
+      bath(9, 1000, limits(900)),
+      bath(10, 1000, limits(2)),
+    ],
+  )
+
+  expect liters_saved(day) == 2000
+}
+
+test "a tank of dark water is drained to make way for clean" {
+  var day = day_of([1000], [bath(6, 1000, leaves: quality(2)), bath(8, 1000, limits(2))])
+  day.tanks[0].holds = Water { liters: 1000, quality: quality(5000) }
+  expect liters_saved(day) == 1000
+}
+
+test "salt that one bath takes in is still there for the next" {
+  day = day_of(
+    [1000],
+    [
+      bath(6, 1000, leaves: quality(0, 100)),
+      bath(8, 1000, limits(0, 100), leaves: quality(0, 100)),
+      bath(10, 1000, limits(0, 100)),
+    ],
+  )
+
+  expect liters_saved(day) == 1500
+}
+
+test "water waits through a long day for the only bath that can use it" {
+  var day = day_of([1000], [bath(0, 1000, leaves: quality(2))])
+  for _ in 0..50 { day.baths.push(bath(5, 1000)) }
+  day.baths.push(bath(20, 1000, limits(2)))
+  expect liters_saved(day) == 1000
+}
+
+test "every plan passes the audit" (seed: Int) {
+  day = random_day(seed, 6)
+  _ = audit(day, plan(day, effort: 1))
+}
