@@ -64,6 +64,42 @@ test "water waits through a long day for the only bath that can use it" {
   expect liters_saved(day) == 1000
 }
 
+fn fill_temps(day: Day) -> List<Int> {
+  planned(day).runs.map(run => run.fill.quality().temp / 1000)
+}
+
+test "hot water passes over a cold rinse, for a later bath that needs heat" {
+  day = day_of(
+    [1000],
+    [
+      bath(6, 1000, leaves: quality(2, 0, 70)),
+      bath(8, 1000, limits(2)),
+      bath(9, 1000, limits(2), heat_to: 90),
+    ],
+  )
+
+  expect fill_temps(day) == [20, 20, 70]
+}
+
+test "hot and cold water are kept apart when both can be used" {
+  day = day_of(
+    [2000, 2000],
+    [
+      bath(5, 1000, leaves: quality(2, 0, 20)),
+      bath(6, 1000, leaves: quality(2, 0, 70)),
+      bath(8, 1000, limits(2)),
+      bath(9, 1000, limits(2), heat_to: 90),
+    ],
+  )
+
+  expect fill_temps(day) == [20, 20, 20, 70] and liters_saved(day) == 2000
+}
+
+test "hot water is still reused when no bath needs heat, up to the limit on temperature" {
+  day = day_of([1000], [bath(6, 1000, leaves: quality(0, 0, 70)), bath(8, 1000, limits(0, 0, 45))])
+  expect fill_temps(day) == [20, 45] and liters_saved(day) == 500
+}
+
 test "every plan passes the audit" (seed: Int) {
   day = random_day(seed, 6)
   _ = audit(day, plan(day, effort: 1))

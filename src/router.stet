@@ -2,7 +2,7 @@
 // any choices at all give a plan that keeps the rules, and the search can change them freely.
 
 import ./blend { Blender, Offer, topped_up }
-import ./day { Day, Event }
+import ./day { Bath, Day, Event }
 import ./mill { Transfer }
 import ./water { Liters, Quality, Water, max_liters }
 
@@ -15,6 +15,16 @@ pub data Choice {
 // A score is in liters of fresh water saved. Storing costs a little, so that water that nobody will
 // use goes straight to the drain.
 const cost_per_stored_liter = 0.01
+
+// Sparing a liter 100 degrees of heating scores as much as saving a liter.
+const score_per_heating_unit = 1.0 / 100_000.0
+
+// Returns the score for a liter of this water in this bath. One that needs no heat slightly prefers
+// cold water, which leaves the hot for those that do.
+fn worth(quality: Quality, bath: Bath, fresh: Quality) -> F64 {
+  warmth = F64(quality.temp - fresh.temp) * score_per_heating_unit
+  if bath.heating(fresh.temp) > 0 { 1.0 + warmth } else { 1.0 - warmth / 100.0 }
+}
 
 pub type Router {
   pub readonly day: Day,
@@ -83,7 +93,8 @@ fn Router.fill(
     emit(Transfer { at, source: :tank(draw.tank), target: :bath(b), liters: draw.liters })
   }
 
-  F64(reused)
+  spared = bath.heating(@day.fresh.temp) - bath.heating(@received[b].temp)
+  F64(reused) + F64(spared) * score_per_heating_unit
 }
 
 fn Router.empty(self, event: Event, row: [Choice], edit tanks: [Water], emit: fn(Transfer)) -> F64 {
