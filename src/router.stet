@@ -74,9 +74,9 @@ fn Router.fill(
   @offers.clear()
   for tank, held in tanks {
     liters = min(held.liters, row[tank].moves)
-    if liters > 0 {
-      @offers.push(Offer { tank, liters, quality: held.quality, worth: 1.0 })
-    }
+    if liters == 0 { continue }
+    quality = held.quality
+    @offers.push(Offer { tank, liters, quality, worth: worth(quality, bath, @day.fresh) })
   }
 
   @blender.choose(edit @offers, bath, @day.fresh, @typical_liters / 100)

@@ -18,6 +18,17 @@ test "a save stops at the brim, after draining the tank as far as it's told" {
       + "fresh 50 bath(2), tank(0) 50 bath(2), bath(2) 100 drain"
 }
 
+test "a heated bath draws the hot tank first, and an unheated one the cold" {
+  var day = day_of([100, 100], [bath(6, 100, heat_to: each(none, 90))])
+  hot = each(0, 1)
+  day.tanks[hot].holds = Water { liters: 100, quality: quality(0, 0, 70) }
+  day.tanks[1 - hot].holds = Water { liters: 100, quality: quality(0, 0, 30) }
+
+  var router = Router(day)
+  expected = if day.baths[0].heat_to is none { 1 - hot } else { hot }
+  expect router.transfers(router.usual_choices())[0].source == :tank(expected)
+}
+
 test "any choices at all pass the audit" (seed: Int) {
   day = random_day(seed, 20)
   var router = Router(day), rng = random.new(seed)
