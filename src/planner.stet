@@ -28,6 +28,9 @@ const sweeps = [
   Sweep { width: 8, horizon: far_horizon, trials: 15, boldness: 0.0 },
 ]
 
+// A smaller gain in a score may only be a float's rounding.
+const least_gain = 0.001
+
 type Search {
   router: Router,
   choices: List<List<Choice>>,
@@ -110,6 +113,65 @@ fn Search.anneal(edit self, window: Window, trials: Int, boldness: F64) {
   for offset, row in best_choices { @choices[window.first + offset] = row }
 }
 
+// Climbs from one amount to a better one, by steps that shrink to a single liter. `set` puts an
+// amount into the first event's choice for the tank.
+fn Search.tune(
+  edit self,
+  window: Window,
+  tank: Size,
+  start: Liters,
+  most: Liters,
+  set: fn(edit Choice, Liters),
+) {
+  var liters = start, best = @score(window), step = most
+  while step > 0 {
+    was = liters
+    for candidate in [max(was - step, 0), min(was + step, most)] {
+      if candidate == was { continue }
+      before = @choices[window.first][tank]
+      set(edit @choices[window.first][tank], candidate)
+      score = @score(window)
+      if score > best + least_gain {
+        best = score
+        liters = candidate
+        break
+      }
+
+      @choices[window.first][tank] = before
+    }
+
+    if liters == was { step /= 2 }
+  }
+}
+
+// Annealing leaves amounts that are only roughly right. This settles those of the window's first
+// event, so that a tank isn't given more than will be used, or a little too much for a later bath.
+fn Search.settle(edit self, window: Window) {
+  for tank, held in window.tanks {
+    var moved = 0, dumped = 0, tanks = copy window.tanks
+    _ = @router.run(@choices, window.first, window.first + 1, edit tanks, transfer => {
+      if transfer.source == :tank(tank) and transfer.target is :drain {
+        dumped = transfer.liters
+      } else if transfer.source == :tank(tank) or transfer.target == :tank(tank) {
+        moved = transfer.liters
+      }
+    })
+
+    if moved == 0 { continue }
+    capacity = @router.day.tanks[tank].capacity
+    @tune(window, tank, moved, capacity, (edit choice, liters) => choice.moves = liters)
+    if dumped > 0 {
+      @tune(
+        window,
+        tank,
+        held.liters - dumped,
+        held.liters,
+        (edit choice, liters) => choice.keeps = liters,
+      )
+    }
+  }
+}
+
 // Calls `improve` with each window in turn.
 fn Search.slide(edit self, width: Size, horizon: Size, improve: fn(edit Search, Window)) {
   count = @choices.size
@@ -134,6 +196,10 @@ pub fn plan(day: Day, effort: Int = 10) -> List<Transfer> {
       search.slide(sweep.width, sweep.horizon, (edit state, window) => {
         state.anneal(window, sweep.trials * effort, sweep.boldness)
       })
+    }
+
+    for _ in 0..2 {
+      search.slide(1, far_horizon, (edit state, window) => state.settle(window))
     }
   }
 

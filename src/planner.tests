@@ -100,6 +100,54 @@ test "hot water is still reused when no bath needs heat, up to the limit on temp
   expect fill_temps(day) == [20, 45] and liters_saved(day) == 500
 }
 
+test "no more is saved than will be used" {
+  mill = planned(day_of([5000], [bath(6, 4000, leaves: quality(2)), bath(8, 1237, limits(5))]))
+  expect (mill.fresh_in, mill.stored()) == (4000, 0)
+}
+
+test "just enough dark water is mixed in, to the liter" {
+  day = day_of(
+    [5000],
+    [
+      bath(6, 1000, leaves: quality(0)),
+      bath(7, 4000, leaves: quality(70)),
+      bath(9, 3000, limits(10)),
+    ],
+  )
+
+  expect liters_saved(day) == 1428 and planned(day).stored() == 0
+}
+
+// The most that one tank can save from `hour` on, found by trying every whole amount. It only knows
+// about color, and takes one bath an hour.
+fn most_saved(baths: [Bath], hour: Int, capacity: Int, held: Int, color: Int) -> Int {
+  current = baths.get(hour) else return 0
+  var most = 0
+  for drawn in 0..=min(held, current.liters) {
+    if drawn * color > current.limits.color * current.liters { break }
+    used = current.leaves.quality.color + (drawn * color).ceil_div(current.liters)
+    for kept in 0..=held - drawn {
+      for saved in 0..=min(current.leaves.liters, capacity - kept) {
+        if saved == 0 and kept < held - drawn { continue }
+        mixed = (kept * color + saved * used).ceil_div(max(kept + saved, 1))
+        most = max(most, drawn + most_saved(baths, hour + 1, capacity, kept + saved, mixed))
+      }
+    }
+  }
+
+  most
+}
+
+test "on tiny days it saves as much as trying everything does" {
+  var rng = random.new(each(0..100))
+  capacity = 2 + rng.below(4)
+  baths = List.filled_by(4, hour => {
+    bath(hour, 1 + rng.below(5), limits(rng.below(8)), quality(rng.below(12)))
+  })
+
+  expect liters_saved(day_of([capacity], baths)) == most_saved(baths, 0, capacity, 0, 0)
+}
+
 test "every plan passes the audit" (seed: Int) {
   day = random_day(seed, 6)
   _ = audit(day, plan(day, effort: 1))

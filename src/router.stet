@@ -14,7 +14,7 @@ pub data Choice {
 
 // A score is in liters of fresh water saved. Storing costs a little, so that water that nobody will
 // use goes straight to the drain.
-const cost_per_stored_liter = 0.01
+const cost_per_stored_liter = 0.05
 
 // Sparing a liter 100 degrees of heating scores as much as saving a liter.
 const score_per_heating_unit = 1.0 / 100_000.0
