@@ -6,8 +6,8 @@ import arrays
 import ./day { Bath }
 import ./water { Liters, Mixture, Quality }
 
-// Water that a tank can spare, and what each liter of it is worth in this bath.
-pub data Offer { tank: Size, liters: Liters, quality: Quality, worth: F64 }
+// Water that a tank can spare, what each liter of it is worth in this bath, and how much is taken.
+pub data Offer { tank: Size, liters: Liters, quality: Quality, worth: F64, drawn: Liters = 0 }
 
 // The bath's volume, and then its limits on color, salt and temperature.
 const limit_count = 4
@@ -102,7 +102,7 @@ fn Blender.liters_of(self, index: Int, offered: Liters) -> Liters {
 // Returns a limit that these draws break, and by how much, in exact arithmetic.
 fn broken_limit(draws: [Offer], bath: Bath, fresh: Quality) -> (Int, Int)? {
   for limit, allowance in allowances(bath, fresh) {
-    used = draws.sum(draw => draw.liters * costs(draw.quality, fresh)[limit])
+    used = draws.sum(draw => draw.drawn * costs(draw.quality, fresh)[limit])
     if used > allowance { return (limit, used - allowance) }
   }
 
@@ -114,19 +114,29 @@ fn broken_limit(draws: [Offer], bath: Bath, fresh: Quality) -> (Int, Int)? {
 fn cut_to_fit(edit draws: [Offer], bath: Bath, fresh: Quality) {
   var rounds = 0
   while broken_limit(draws, bath, fresh) is some((limit, excess)) {
-    worst = draws.find_max_by(draw => if draw.liters > 0 {
-      costs(draw.quality, fresh)[limit]
-    } else {
-      0
-    }) else panic("fresh water is within every bath's limits")
+    worst = draws.find_max_by(draw => (draw.drawn > 0, costs(draw.quality, fresh)[limit]))
+      else panic("fresh water is within every bath's limits")
 
     cut = max(excess.ceil_div(costs(draws[worst].quality, fresh)[limit]), 1 << min(rounds / 4, 30))
-    draws[worst].liters -= min(cut, draws[worst].liters)
+    draws[worst].drawn -= min(cut, draws[worst].drawn)
     rounds += 1
   }
 }
 
-// Cuts each offer down to what the bath should draw, leaving out draws of under `smallest` liters.
+// Rounding can leave a bath a liter or two short of being filled from tanks alone. This makes that
+// up from a tank if it can, so that nobody is told to add one liter of fresh water.
+fn close_gap(edit draws: [Offer], bath: Bath, fresh: Quality) {
+  gap = bath.liters - draws.sum(draw => Int(draw.drawn))
+  if gap == 0 or gap > draws.size { return }
+  for index in 0..draws.size {
+    if draws[index].drawn == 0 or draws[index].drawn + gap > draws[index].liters { continue }
+    draws[index].drawn += gap
+    if broken_limit(draws, bath, fresh) is none { return }
+    draws[index].drawn -= gap
+  }
+}
+
+// Sets how much the bath draws of each offer, leaving out draws of under `smallest` liters.
 pub fn Blender.choose(edit self, edit offers: [Offer], bath: Bath, fresh: Quality, smallest: Int) {
   @set_up(offers, bath, fresh)
 
@@ -139,15 +149,16 @@ pub fn Blender.choose(edit self, edit offers: [Offer], bath: Bath, fresh: Qualit
 
   for index, edit offer in offers {
     liters = @liters_of(index, offer.liters)
-    offer.liters = if liters < smallest { 0 } else { liters }
+    offer.drawn = if liters < smallest { 0 } else { liters }
   }
 
   cut_to_fit(edit offers, bath, fresh)
+  close_gap(edit offers, bath, fresh)
 }
 
 // Returns what a bath holds once fresh water has made up the rest.
 pub fn topped_up(draws: [Offer], bath: Bath, fresh: Quality) -> Mixture {
   var fill = Mixture {}
-  for draw in draws { fill = fill.plus(draw.liters, draw.quality) }
+  for draw in draws { fill = fill.plus(draw.drawn, draw.quality) }
   fill.plus(bath.liters - fill.liters, fresh)
 }

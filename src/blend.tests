@@ -13,7 +13,7 @@ fn drawn(
   var draws = copy offers, blender = Blender()
   blender.choose(edit draws, target, fresh, smallest)
   expect topped_up(draws, target, fresh).is_within(target.limits)
-  draws.map(draw => Int(draw.liters))
+  draws.map(draw => Int(draw.drawn))
 }
 
 test "one tank is drawn until it, the bath or a limit runs out" {
@@ -33,6 +33,11 @@ test "salty clear water and tinted sweet water dilute each other" {
 test "the water that's worth more goes first" {
   offers = [offer(800, quality(0)), offer(800, quality(0), 1.3)]
   expect drawn(offers, bath(6, 1000)) == [200, 800]
+}
+
+test "rounding doesn't call for a liter of fresh water" {
+  offers = [offer(1000, quality(30), 2.0), offer(1000, quality(0))]
+  expect drawn(offers, bath(6, 1000, limits(10))) == [333, 667]
 }
 
 test "a draw that's too small is left out, with what it would have diluted" {

@@ -82,15 +82,15 @@ fn Router.fill(
   @blender.choose(edit @offers, bath, @day.fresh, @typical_liters / 100)
   @received[b] = topped_up(@offers, bath, @day.fresh).quality()
 
-  reused = @offers.sum(draw => Int(draw.liters))
+  reused = @offers.sum(draw => Int(draw.drawn))
   if reused < bath.liters {
     emit(Transfer { at, source: :fresh, target: :bath(b), liters: bath.liters - reused })
   }
 
   for draw in @offers {
-    if draw.liters == 0 { continue }
-    tanks[draw.tank].liters -= draw.liters
-    emit(Transfer { at, source: :tank(draw.tank), target: :bath(b), liters: draw.liters })
+    if draw.drawn == 0 { continue }
+    tanks[draw.tank].liters -= draw.drawn
+    emit(Transfer { at, source: :tank(draw.tank), target: :bath(b), liters: draw.drawn })
   }
 
   spared = bath.heating(@day.fresh.temp) - bath.heating(@received[b].temp)
