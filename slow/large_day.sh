@@ -1,0 +1,13 @@
+#!/bin/sh
+# Plans 1,661 baths on 60 machines, which takes about a minute. PROGRAM is the built program.
+set -eu
+helpers=$(dirname "$0")/../test
+work=$(mktemp -d)
+trap 'rm -r "$work"' EXIT
+
+python3 "$helpers/make_day.py" 60 6 5 > "$work/day.json"
+start=$(date +%s)
+"$PROGRAM" "$work/day.json" > "$work/report"
+saved=$(python3 "$helpers/replay.py" "$work/day.json" "$work/report")
+echo "saved $saved% in $(( $(date +%s) - start )) s"
+[ "$saved" -ge 55 ]

@@ -1,0 +1,30 @@
+#!/bin/sh
+# Plans whole days with the built program, and replays what it prints in exact fractions.
+set -eu
+here=$(dirname "$0")
+
+# Takes a day's file, and the percentage of fresh water that its plan has to save.
+check_day() {
+  "$PROGRAM" "$1" > report
+  saved=$(python3 "$here/replay.py" "$1" report)
+  echo "$1: saved $saved%"
+  [ "$saved" -ge "$2" ]
+}
+
+check_day "$here/../examples/morning.json" 40
+
+python3 "$here/make_day.py" 1 2 1 > one-machine.json
+check_day one-machine.json 44
+
+# The same day always gets the same plan.
+"$PROGRAM" - < one-machine.json | cmp - report
+
+python3 "$here/make_day.py" 12 4 3 > twelve-machines.json
+check_day twelve-machines.json 52
+
+# A plan that couldn't be written is a failure.
+if [ -c /dev/full ]; then
+  code=0
+  "$PROGRAM" one-machine.json > /dev/full 2> errors || code=$?
+  [ "$code" = 3 ]
+fi
