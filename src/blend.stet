@@ -2,7 +2,6 @@
 // salt and heat all mix in proportion. Solving it whole finds blends that no tank allows by itself,
 // such as salty clear water with tinted sweet water.
 
-import arrays
 import ./day { Bath }
 import ./water { Liters, Mixture, Quality }
 
@@ -21,7 +20,9 @@ fn costs(quality: Quality, fresh: Quality) -> [Int; limit_count] {
 
 // How far a bath of fresh water is from each limit.
 fn allowances(bath: Bath, fresh: Quality) -> [Int; limit_count] {
-  arrays.map(costs(bath.limits, fresh), per_liter => per_liter * bath.liters)
+  var room = costs(bath.limits, fresh)
+  for edit amount in room { amount *= bath.liters }
+  room
 }
 
 // A simplex tableau. It has a column for each offer and then one of right-hand sides, and a row for
