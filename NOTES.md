@@ -18,3 +18,20 @@
 4. No tank overflows, or gives water that it doesn't hold.
 5. The schedule is fixed: every bath gets all its water at its start, and is emptied at its end.
 6. The savings that are reported are those of the instructions that are printed.
+
+## Other rules
+- All reuse goes through a tank. Any bath can reach any tank, and a transfer takes no time.
+- Within one minute, baths are emptied before others are filled, so that water can be used at once.
+- A bath gets its fresh water first. Its limits apply to the complete fill, and not partway through.
+- An unheated bath's water leaves at least as hot as it came in. A heated one's leaves as stated.
+- Where fresh water is hotter than `heat_to`, the default `max_temp` is the fresh water's temperature.
+- A day is refused if fresh water is beyond a bath's limits, if a bath leaves more than it takes, or
+  if it has a field that isn't known. Names are compared without case, and can't be "fresh water" or
+  "drain".
+- Times go up to 47:59, liters to a billion, color and salt to a million, and temperatures from 0 to
+  100.
+- A transfer has to be worth 1% of the median bath's liters, so dribbles of water aren't reused.
+- Nothing is saved for tomorrow on purpose, and storing a liter costs 5% of what reusing it gains. A
+  little may be left in a tank, where that spares a transfer or dilutes what's there.
+- The planner looks at most 1,000 fillings and emptyings ahead for a use for water.
+- A bath's mixture is shown to one decimal place above 10, rounded down. Leftovers are shown in full.

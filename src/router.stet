@@ -61,7 +61,7 @@ pub fn Router.usual_choices(self) -> List<List<Choice>> {
 
 pub fn Router.opening_tanks(self) -> List<Water> { @day.tanks.map(tank => tank.holds) }
 
-// Fresh water goes in first, so that the towels never sit in reused water that's yet to be diluted.
+// Fresh water goes in first, so that reused water is diluted as it arrives.
 fn Router.fill(
   edit self,
   event: Event,
