@@ -26,8 +26,14 @@ pub fn Bath.used_quality(self, received: Quality, fresh: Quality) -> Quality {
   // Passing through a bath never hides the color or the salt that reused water brought.
   claim result.color == @leaves.quality.color + max(received.color - fresh.color, 0)
   claim result.salt == @leaves.quality.salt + max(received.salt - fresh.salt, 0)
+
+  // An unheated bath's water leaves at least as hot as it came in. A heated one's leaves as stated.
   claim result.temp >= @leaves.quality.temp
   claim if @heat_to is none { result.temp >= received.temp }
+  claim if @heat_to is not none { result.temp == @leaves.quality.temp }
+
+  // No heat is made up, for a later bath to count as saved.
+  claim result.temp <= @leaves.quality.temp or result.temp <= received.temp
 
   usual = @leaves.quality
   Quality {
@@ -41,6 +47,12 @@ pub fn Bath.used_quality(self, received: Quality, fresh: Quality) -> Quality {
 // Returns the heat that this bath needs if it's filled at `temp`, in liters times thousandths of a
 // degree.
 pub fn Bath.heating(self, temp: Level) -> Int {
+  // It's just enough to reach `heat_to`, so water that's hotter than that earns no credit.
+  claim match @heat_to {
+    some(target) if temp < target => @liters * temp + result == @liters * target
+    else => result == 0
+  }
+
   target = @heat_to else return 0
   @liters * max(target - temp, 0)
 }

@@ -15,6 +15,11 @@ test "extra color and salt pass through a bath, and heat through an unheated one
   expect rinse(60).used_quality(received, fresh) == Quality { color: 15, salt: 550, temp: 40 }
 }
 
+test "a bath that's filled cooler than it leaves adds no more heat than was measured" {
+  received = Quality { ..fresh, temp: each(5, 39, 40) }
+  expect rinse(each(none, 60)).used_quality(received, fresh).temp == 40
+}
+
 expect rinse(60).heating(25) == 3500
 expect rinse(60).heating(70) == 0
 expect rinse(none).heating(25) == 0
