@@ -31,6 +31,25 @@ pub spec fn level(day: Day, log: [Transfer], tank: Size) -> Int {
   opening.holds.liters + inflow(log, :tank(tank)) - outflow(log, :tank(tank))
 }
 
+// All reuse goes through a tank: a bath is filled with fresh water or from a tank, a tank only from
+// a bath, and only used or stored water is drained.
+pub spec fn is_piped(day: Day, transfer: Transfer) -> Bool {
+  is_in_mill(day, transfer.source) and is_in_mill(day, transfer.target) and match transfer.target {
+    :bath(_) => transfer.source is :fresh | :tank(_)
+    :tank(_) => transfer.source is :bath(_)
+    :drain => transfer.source is :bath(_) | :tank(_)
+    :fresh => false
+  }
+}
+
+pub spec fn is_in_mill(day: Day, place: Place) -> Bool {
+  match place {
+    :fresh | :drain => true
+    :tank(t) => t < day.tanks.size
+    :bath(b) => b < day.baths.size
+  }
+}
+
 // A bath only takes water at its start, and only gives it up at its end.
 pub spec fn is_on_schedule(day: Day, transfer: Transfer) -> Bool {
   (if transfer.target is :bath(b) { b < day.baths.size and transfer.at == day.baths[b].start })
@@ -69,6 +88,7 @@ pub type Mill {
     if run.fill.liters == @day.baths[b].liters { is_tolerable(run.fill, @day.baths[b].limits) }
   }
 
+  claim every transfer in @log { is_piped(@day, transfer) }
   claim every transfer in @log { is_on_schedule(@day, transfer) }
   claim every i in 1..@log.size { @log[i - 1].at <= @log[i].at }
 
@@ -126,6 +146,7 @@ fn Mill.quality_moved(self, transfer: Transfer) -> Quality {
 fn Mill.apply(edit self, transfer: Transfer) {
   claim @day == old @day
   claim if succeeds { @log == old @log + [transfer] }
+  claim (fails Violation.no_such_pipe) == not is_piped(@day, transfer)
 
   // The target gets all that's in the water, and nothing else changes quality.
   claim if succeeds {

@@ -63,13 +63,30 @@ test "every bath has to be filled and emptied" {
   expect audit(two_baths(), good_plan()[..each(0..7)]) fails :unfinished
 }
 
+fn has_no_pipe(source: Place, target: Place) -> Bool {
+  _ = audit_with(5, pour(8, source, target, 1)) catch violation {
+    return violation is :no_such_pipe
+  }
+
+  false
+}
+
 test "water only goes where there are pipes" {
-  expect audit_with(
-    5,
-    pour(8, :fresh, each(Place.drain, :tank(0), :bath(2)), 1),
-  ) fails :no_such_pipe
-  expect audit_with(
-    5,
-    pour(8, each(Place.drain, :bath(0), :tank(1)), :bath(1), 1),
-  ) fails :no_such_pipe
+  places = [Place.fresh, :drain, :tank(0), :tank(1), :bath(0), :bath(1), :bath(2)]
+  var pipes = List<Text>()
+  for source in places {
+    for target in places {
+      if not has_no_pipe(source, target) { pipes.push("{source}>{target}") }
+    }
+  }
+
+  expect pipes.join(" ")
+    == "fresh>bath(0) fresh>bath(1) tank(0)>drain tank(0)>bath(0) tank(0)>bath(1) "
+      + "bath(0)>drain bath(0)>tank(0) bath(1)>drain bath(1)>tank(0)"
+}
+
+test "one tank isn't poured into another" {
+  var day = day_of([10, 10], [])
+  day.tanks[0].holds.liters = 5
+  expect audit(day, [pour(6, :tank(0), :tank(1), 5)]) fails :no_such_pipe
 }
