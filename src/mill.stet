@@ -1,6 +1,7 @@
 // Follows a list of transfers through the mill, and refuses any that breaks a rule. Nothing is
 // printed that hasn't been through here, so the planner doesn't have to be trusted.
 
+import ./contents { Measure, amount_in, delivered, diluted, reading, strength }
 import ./day { Day, Minute }
 import ./water { Liters, Mixture, Quality, Water, is_mix_of }
 
@@ -83,6 +84,18 @@ pub type Mill {
   claim every b, run in @runs { run.fill.liters == inflow(@log, :bath(b)) }
   claim every b, run in @runs { run.released == outflow(@log, :bath(b)) }
 
+  // So are the color, the salt and the heat.
+  claim every t, held in @tanks {
+    every measure: Measure {
+      reading(held.quality, measure) == strength(@day, @log, :tank(t), measure)
+    }
+  }
+  claim every b, run in @runs {
+    every measure: Measure {
+      amount_in(run.fill, measure) == delivered(@day, @log, b, measure)
+    }
+  }
+
   claim every t, held in @tanks { held.liters <= @day.tanks[t].capacity }
   claim every b, run in @runs {
     if run.fill.liters == @day.baths[b].liters { is_tolerable(run.fill, @day.baths[b].limits) }
@@ -126,6 +139,12 @@ fn Mill.quality_moved(self, transfer: Transfer) -> Quality {
       and result == @day.baths[b].used_quality(@runs[b].fill.quality(), @day.fresh)
   }
 
+  claim if succeeds {
+    every measure: Measure {
+      reading(result, measure) == strength(@day, @log, transfer.source, measure)
+    }
+  }
+
   match transfer.source {
     :fresh => @day.fresh
     :drain => fail Violation.no_such_pipe
@@ -138,7 +157,19 @@ fn Mill.quality_moved(self, transfer: Transfer) -> Quality {
       if transfer.at != bath.end { fail Violation.off_schedule }
       if run.fill.liters != bath.liters { fail Violation.not_there }
       if run.released + transfer.liters > bath.leaves.liters { fail Violation.not_there }
-      bath.used_quality(run.fill.quality(), @day.fresh)
+
+      received = run.fill.quality()
+      prove every measure: Measure {
+        reading(received, measure) == diluted(delivered(@day, @log, b, measure), bath.liters)
+      } by {
+        contents.rounds_one_way(
+          reading(received, measure),
+          amount_in(run.fill, measure),
+          bath.liters,
+        )
+      }
+
+      bath.used_quality(received, @day.fresh)
     }
   }
 }
@@ -173,7 +204,18 @@ fn Mill.apply(edit self, transfer: Transfer) {
     :drain => @drained += liters
     :tank(t) => {
       if @tanks[t].liters + liters > @day.tanks[t].capacity { fail Violation.overflow }
+      spec was = @tanks[t]
       @tanks[t] = @tanks[t].mixed_with(liters, quality)
+      prove every measure: Measure {
+        reading(@tanks[t].quality, measure) == strength(@day, @log + [transfer], :tank(t), measure)
+      } by {
+        contents.tank_step(@day, @log, transfer, t, measure)
+        contents.rounds_one_way(
+          reading(@tanks[t].quality, measure),
+          was.liters * reading(was.quality, measure) + liters * reading(quality, measure),
+          was.liters + liters,
+        )
+      }
     }
     :bath(b) => {
       bath = @day.baths[b]
@@ -186,6 +228,14 @@ fn Mill.apply(edit self, transfer: Transfer) {
 
       @runs[b].fill = fill
     }
+  }
+
+  prove every t, held in @tanks {
+    every measure: Measure {
+      reading(held.quality, measure) == strength(@day, @log + [transfer], :tank(t), measure)
+    }
+  } by {
+    contents.tank_step(@day, @log, transfer, t, measure)
   }
 
   match transfer.source {
@@ -215,6 +265,15 @@ pub fn audit(day: Day, transfers: [Transfer]) -> Mill {
       inflow(transfers, :bath(b)) == bath.liters
         and outflow(transfers, :bath(b)) == bath.leaves.liters
         and is_tolerable(result.runs[b].fill, bath.limits)
+    }
+  }
+
+  // What the transfers deliver to a bath is within each of its limits.
+  claim if succeeds {
+    every b, bath in day.baths {
+      every measure: Measure {
+        delivered(day, transfers, b, measure) <= bath.liters * reading(bath.limits, measure)
+      }
     }
   }
 
