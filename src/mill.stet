@@ -3,6 +3,7 @@
 
 import ./contents { Measure, amount_in, delivered, diluted, reading, strength }
 import ./day { Day, Minute }
+import ./unrounded { exactly_delivered, is_at_most }
 import ./water { Liters, Mixture, Quality, Water, is_mix_of }
 
 // Tanks and baths are numbered by their positions in the Day.
@@ -277,6 +278,18 @@ pub fn audit(day: Day, transfers: [Transfer]) -> Mill {
     }
   }
 
+  // No shade is spoiled by rounding: that's also so of the water as it would really mix.
+  claim if succeeds {
+    every b, bath in day.baths {
+      every measure: Measure {
+        is_at_most(
+          exactly_delivered(day, transfers, b, measure),
+          bath.liters * reading(bath.limits, measure),
+        )
+      }
+    }
+  }
+
   // An operator who stops at any line finds no tank overflowing or overdrawn.
   claim if succeeds {
     every done in 0..=transfers.size {
@@ -299,6 +312,22 @@ pub fn audit(day: Day, transfers: [Transfer]) -> Mill {
     if run.fill.liters != bath.liters or run.released != bath.leaves.liters {
       fail Violation.unfinished
     }
+  }
+
+  prove every b, bath in day.baths {
+    every measure: Measure {
+      is_at_most(
+        exactly_delivered(day, transfers, b, measure),
+        bath.liters * reading(bath.limits, measure),
+      )
+    }
+  } by {
+    unrounded.delivery_is_not_understated(day, transfers, b, measure)
+    unrounded.bound_loosened(
+      exactly_delivered(day, transfers, b, measure),
+      delivered(day, transfers, b, measure),
+      bath.liters * reading(bath.limits, measure),
+    )
   }
 
   mill
