@@ -71,10 +71,31 @@ pub spec fn delivered(day: Day, log: [Transfer], b: Size, measure: Measure) -> I
   earlier + last.liters * strength(day, before, last.source, measure)
 }
 
+// Whether `mixture` is all that the transfers bring to bath `b`, spread through the full bath.
+pub spec fn is_fill_of(mixture: Quality, day: Day, log: [Transfer], b: Size) -> Bool {
+  bath = day.baths.get(b) else return false
+  every measure: Measure {
+    reading(mixture, measure) == diluted(delivered(day, log, b, measure), bath.liters)
+  }
+}
+
 // Only one level is `amount / liters` rounded up, so the code's rounding is the same as this one.
 pub proof fn rounds_one_way(rounded: Int, amount: Int, liters: Int) {
   require liters > 0 and is_rounded_up(rounded, amount, liters)
   claim rounded == diluted(amount, liters)
+}
+
+// The same, for all that's in a mixture.
+pub proof fn mixture_rounds_one_way(mixture: Mixture, rounded: Quality) {
+  require mixture.liters > 0
+  require is_rounded_up(rounded.color, mixture.color, mixture.liters)
+  require is_rounded_up(rounded.salt, mixture.salt, mixture.liters)
+  require is_rounded_up(rounded.temp, mixture.heat, mixture.liters)
+  claim every measure: Measure {
+    reading(rounded, measure) == diluted(amount_in(mixture, measure), mixture.liters)
+  } by {
+    rounds_one_way(reading(rounded, measure), amount_in(mixture, measure), mixture.liters)
+  }
 }
 
 // What one more transfer does to a tank.

@@ -1,7 +1,7 @@
 // Follows a list of transfers through the mill, and refuses any that breaks a rule. Nothing is
 // printed that hasn't been through here, so the planner doesn't have to be trusted.
 
-import ./contents { Measure, amount_in, delivered, diluted, reading, strength }
+import ./contents { Measure, amount_in, delivered, is_fill_of, reading, strength }
 import ./day { Day, Minute }
 import ./unrounded { exactly_delivered, is_at_most }
 import ./water { Liters, Mixture, Quality, Water, is_mix_of }
@@ -67,14 +67,42 @@ pub spec fn is_tolerable(fill: Mixture, limits: Quality) -> Bool {
 // All that a bath has been given so far, and how much it has given up.
 pub data Run { fill: Mixture = Mixture {}, released: Liters = 0 }
 
+// What an operator should find after a transfer: the level of the tank that it uses, and the
+// mixture in the bath that it completes.
+pub data Gauges { tank_after: Liters?, mixture: Quality? }
+
+// Whether these are the gauges after `transfer`, which is the last of those that are `done`.
+pub spec fn are_gauges_after(
+  gauges: Gauges,
+  day: Day,
+  done: [Transfer],
+  transfer: Transfer,
+) -> Bool {
+  is_level_right = match (transfer.source, transfer.target) {
+    (:tank(t), _) | (_, :tank(t)) =>
+      gauges.tank_after is some(liters) and liters == level(day, done, t)
+    else => gauges.tank_after is none
+  }
+
+  is_mixture_right = match transfer.target {
+    :bath(b) if b < day.baths.size and inflow(done, :bath(b)) == day.baths[b].liters => {
+      gauges.mixture is some(mixture) and is_fill_of(mixture, day, done, b)
+    }
+    else => gauges.mixture is none
+  }
+
+  is_level_right and is_mixture_right
+}
+
 pub type Mill {
   pub readonly day: Day,
   pub readonly log: List<Transfer>,
+  pub readonly gauges: List<Gauges>,  // after each transfer in the log
   pub readonly tanks: List<Water>,
   pub readonly runs: List<Run>,
   pub readonly fresh_in: Int,
   pub readonly drained: Int,
-} where tanks.size == day.tanks.size and runs.size == day.baths.size
+} where tanks.size == day.tanks.size and runs.size == day.baths.size and gauges.size == log.size
   // Every liter is accounted for, after every transfer.
   claim @fresh_in + @day.tanks.sum(tank => tank.holds.liters)
     == @drained + @tanks.sum(held => held.liters) + @runs.sum(run => run.fill.liters - run.released)
@@ -97,6 +125,8 @@ pub type Mill {
     }
   }
 
+  claim every i, transfer in @log { are_gauges_after(@gauges[i], @day, @log[..i + 1], transfer) }
+
   claim every t, held in @tanks { held.liters <= @day.tanks[t].capacity }
   claim every b, run in @runs {
     if run.fill.liters == @day.baths[b].liters { is_tolerable(run.fill, @day.baths[b].limits) }
@@ -114,6 +144,7 @@ fn Mill.new(day: Day) -> Mill {
   Mill {
     day,
     log: [],
+    gauges: [],
     tanks: day.tanks.map(tank => tank.holds),
     runs: List.filled(day.baths.size, Run {}),
     fresh_in: 0,
@@ -160,16 +191,7 @@ fn Mill.quality_moved(self, transfer: Transfer) -> Quality {
       if run.released + transfer.liters > bath.leaves.liters { fail Violation.not_there }
 
       received = run.fill.quality()
-      prove every measure: Measure {
-        reading(received, measure) == diluted(delivered(@day, @log, b, measure), bath.liters)
-      } by {
-        contents.rounds_one_way(
-          reading(received, measure),
-          amount_in(run.fill, measure),
-          bath.liters,
-        )
-      }
-
+      proof contents.mixture_rounds_one_way(run.fill, received)
       bath.used_quality(received, @day.fresh)
     }
   }
@@ -199,6 +221,7 @@ fn Mill.apply(edit self, transfer: Transfer) {
   if not @has_pipe(transfer.source, transfer.target) { fail Violation.no_such_pipe }
   if @log.last() is some(last) and transfer.at < last.at { fail Violation.out_of_order }
   (liters, quality) = (transfer.liters, @quality_moved(transfer))
+  var gauges = Gauges { tank_after: none, mixture: none }
 
   match transfer.target {
     :fresh => fail Violation.no_such_pipe
@@ -207,6 +230,7 @@ fn Mill.apply(edit self, transfer: Transfer) {
       if @tanks[t].liters + liters > @day.tanks[t].capacity { fail Violation.overflow }
       spec was = @tanks[t]
       @tanks[t] = @tanks[t].mixed_with(liters, quality)
+      gauges.tank_after = @tanks[t].liters
       prove every measure: Measure {
         reading(@tanks[t].quality, measure) == strength(@day, @log + [transfer], :tank(t), measure)
       } by {
@@ -223,8 +247,12 @@ fn Mill.apply(edit self, transfer: Transfer) {
       if transfer.at != bath.start { fail Violation.off_schedule }
       if @runs[b].fill.liters + liters > bath.liters { fail Violation.overflow }
       fill = @runs[b].fill.plus(liters, quality)
-      if fill.liters == bath.liters and not fill.is_within(bath.limits) {
-        fail Violation.beyond_limits
+      if fill.liters == bath.liters {
+        if not fill.is_within(bath.limits) { fail Violation.beyond_limits }
+        mixture = fill.quality()
+        proof contents.mixture_rounds_one_way(fill, mixture)
+        prove is_fill_of(mixture, @day, @log + [transfer], b)
+        gauges.mixture = mixture
       }
 
       @runs[b].fill = fill
@@ -242,11 +270,16 @@ fn Mill.apply(edit self, transfer: Transfer) {
   match transfer.source {
     :fresh => @fresh_in += liters
     :drain => {}
-    :tank(t) => @tanks[t].liters -= liters
+    :tank(t) => {
+      @tanks[t].liters -= liters
+      gauges.tank_after = @tanks[t].liters
+    }
     :bath(b) => @runs[b].released += liters
   }
 
+  prove are_gauges_after(gauges, @day, @log + [transfer], transfer)
   @log.push(transfer)
+  @gauges.push(gauges)
 }
 
 pub fn Mill.stored_at_start(self) -> Int { @day.tanks.sum(tank => tank.holds.liters) }

@@ -36,6 +36,13 @@ test "a good plan balances" {
   expect mill.runs[1].fill.quality() == quality(5, 50, 40)
 }
 
+test "the gauges follow each transfer" {
+  gauges = audit(two_baths(), good_plan()).gauges
+  expect gauges.map(after => after.tank_after) == [none, 60, none, none, 10, 7, none]
+  expect gauges.map(after => after.mixture)
+    == [quality(0), none, none, none, quality(5, 50, 40), none, none]
+}
+
 test "each limit is enforced" {
   day = two_baths(each(limits(4, 50, 40), limits(5, 49, 40), limits(5, 50, 39)))
   expect audit(day, good_plan()) fails :beyond_limits

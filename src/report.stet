@@ -2,7 +2,7 @@
 
 import unicode
 import ./day { Day, clock_text }
-import ./mill { Mill, Place }
+import ./mill { Gauges, Mill, Place, Transfer }
 import ./water { Level }
 
 type Reading = Decimal(3)
@@ -28,45 +28,73 @@ fn place_name(day: Day, place: Place) -> Text {
   }
 }
 
+spec fn names(cell: [u8], day: Day, place: Place) -> Bool {
+  match place {
+    :fresh => cell == "fresh water".bytes
+    :drain => cell == "drain".bytes
+    :tank(t) => day.tanks.get(t) is some(tank) and cell == tank.name.bytes
+    :bath(b) => day.baths.get(b) is some(bath) and cell == bath.name.bytes
+  }
+}
+
+// Whether a line's cells give this transfer's time, liters and places, and the tank's level after
+// it.
+spec fn says(cells: [Text], day: Day, transfer: Transfer, gauges: Gauges) -> Bool {
+  cells.size >= 4
+    and cells[0].bytes
+      == zero_padded(transfer.at / 60, 2) + [':'] + zero_padded(transfer.at % 60, 2)
+    and cells[1].bytes == decimal_with_commas(transfer.liters)
+    and names(cells[2].bytes, day, transfer.source)
+    and names(cells[3].bytes, day, transfer.target)
+    and match gauges.tank_after {
+      some(liters) => cells.size > 4 and cells[4].bytes == decimal_with_commas(liters)
+      none => cells.size == 4 or cells[4].is_empty()
+    }
+}
+
 // A line that uses a tank gives its new level, and one that completes a bath gives the mixture.
-fn instructions(mill: Mill) -> Text {
-  var rows: List<List<Text>> = [
-    ["Time", "Liters", "From", "To", "Tank after", "Color", "Salt", "°C"],
+fn instruction(day: Day, transfer: Transfer, gauges: Gauges) -> List<Text> {
+  claim says(result, day, transfer, gauges)
+
+  var cells: List<Text> = [
+    clock_text(transfer.at),
+    transfer.liters.with_commas(),
+    place_name(day, transfer.source),
+    place_name(day, transfer.target),
   ]
-  var levels = mill.day.tanks.map(tank => Int(tank.holds.liters))
-  var unfilled = mill.day.baths.map(bath => Int(bath.liters))
-  for transfer in mill.log {
-    var level = "", mixture = List<Text>()
-    if transfer.source is :tank(t) {
-      levels[t] -= transfer.liters
-      level = levels[t].with_commas()
-    }
 
-    if transfer.target is :tank(t) {
-      levels[t] += transfer.liters
-      level = levels[t].with_commas()
-    }
-
-    if transfer.target is :bath(b) {
-      unfilled[b] -= transfer.liters
-      if unfilled[b] == 0 {
-        quality = mill.runs[b].fill.quality()
-        mixture = [short_text(quality.color), short_text(quality.salt), short_text(quality.temp)]
-      }
-    }
-
-    (source, target) =
-      (place_name(mill.day, transfer.source), place_name(mill.day, transfer.target))
-    row: List<Text> = [
-      clock_text(transfer.at),
-      transfer.liters.with_commas(),
-      source,
-      target,
-      level,
-    ]
-    rows.push(if level.is_empty() and mixture.is_empty() { copy row[..4] } else { row + mixture })
+  if gauges.tank_after is some(liters) {
+    cells.push(liters.with_commas())
+  } else if gauges.mixture is not none {
+    cells.push("")
   }
 
+  if gauges.mixture is some(quality) {
+    cells.append([short_text(quality.color), short_text(quality.salt), short_text(quality.temp)])
+  }
+
+  cells
+}
+
+fn instruction_rows(mill: Mill) -> List<List<Text>> {
+  // No transfer is left out, added or moved.
+  claim result.size == mill.log.size
+  claim every i, transfer in mill.log { says(result[i], mill.day, transfer, mill.gauges[i]) }
+
+  var rows = List<List<Text>>()
+  for i, transfer in mill.log {
+    invariant rows.size == i
+    invariant every j in 0..i { says(rows[j], mill.day, mill.log[j], mill.gauges[j]) }
+
+    rows.push(instruction(mill.day, transfer, mill.gauges[i]))
+  }
+
+  rows
+}
+
+fn instructions(mill: Mill) -> Text {
+  heading: List<Text> = ["Time", "Liters", "From", "To", "Tank after", "Color", "Salt", "°C"]
+  rows = [heading] + instruction_rows(mill)
   unicode.format_table(rows, [:left, :right, :left, :left, :right, :right, :right, :right])
 }
 

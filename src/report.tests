@@ -1,4 +1,4 @@
-import ./mill { Transfer, audit }
+import ./mill { audit }
 import ./samples { bath, day_of, limits, quality }
 import ./water { Water }
 
