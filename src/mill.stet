@@ -28,6 +28,19 @@ pub spec fn outflow(log: [Transfer], place: Place) -> Int {
   log.sum(transfer => if transfer.source == place { transfer.liters } else { 0 })
 }
 
+// The liters that tanks gave to baths.
+pub spec fn reused(log: [Transfer]) -> Int {
+  log.sum(transfer => if transfer.source is :tank(_) and transfer.target is :bath(_) {
+    transfer.liters
+  } else {
+    0
+  })
+}
+
+pub spec fn are_baths_filled(day: Day, log: [Transfer]) -> Bool {
+  every b, bath in day.baths { inflow(log, :bath(b)) == bath.liters }
+}
+
 pub spec fn level(day: Day, log: [Transfer], tank: Size) -> Int {
   opening = day.tanks.get(tank) else return 0
   opening.holds.liters + inflow(log, :tank(tank)) - outflow(log, :tank(tank))
@@ -109,6 +122,7 @@ pub type Mill {
 
   // The figures are those of the transfers.
   claim @fresh_in == outflow(@log, :fresh) and @drained == inflow(@log, :drain)
+  claim @runs.sum(run => run.fill.liters) == @fresh_in + reused(@log)
   claim every t, held in @tanks { held.liters == level(@day, @log, t) }
   claim every b, run in @runs { run.fill.liters == inflow(@log, :bath(b)) }
   claim every b, run in @runs { run.released == outflow(@log, :bath(b)) }

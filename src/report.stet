@@ -2,14 +2,12 @@
 
 import unicode
 import ./day { Day, clock_text }
-import ./mill { Gauges, Mill, Place, Transfer }
+import ./mill { Gauges, Mill, Place, Transfer, are_baths_filled, outflow, reused }
+import ./savings { Saving }
 import ./water { Level }
 
 type Reading = Decimal(3)
-type Kwh = Decimal(1)
-
-const joules_per_liter_degree = 4186
-const joules_per_kwh = 3_600_000
+type Tenths = Decimal(1)
 
 fn exact_text(level: Level) -> Text { Reading.units(level).text().without_trailing_zeros() }
 
@@ -98,37 +96,50 @@ fn instructions(mill: Mill) -> Text {
   unicode.format_table(rows, [:left, :right, :left, :left, :right, :right, :right, :right])
 }
 
-fn percent(part: Int, whole: Int) -> Text {
-  if whole == 0 { "-" } else { "{(100.0 * F64(part) / F64(whole)).to_fixed(1)}%" }
-}
-
-// Converts from the unit of Bath.heating, to the nearest tenth of a kilowatt-hour.
-fn kwh(heating: i128) -> Kwh {
-  joules = heating * joules_per_liter_degree / 1000
-  Kwh.units(Int((joules * 10 + joules_per_kwh / 2) / joules_per_kwh))
+fn share_text(saving: Saving) -> Text {
+  permille = saving.permille() else return "-"
+  "{Tenths.units(permille).text()}%"
 }
 
 fn water_row(mill: Mill) -> List<Text> {
-  usual = mill.day.baths.sum(bath => Int(bath.liters))
-  saved = usual - mill.fresh_in
-  figures = [usual, mill.fresh_in, saved].map(liters => liters.with_commas())
-  ["Fresh water (L)"] + figures + [percent(saved, usual)]
+  proved require are_baths_filled(mill.day, mill.log)
+  claim result.size == 5
+  claim result[1].bytes == decimal_with_commas(mill.day.baths.sum(bath => bath.liters))
+  claim result[2].bytes == decimal_with_commas(outflow(mill.log, :fresh))
+  claim result[3].bytes == decimal_with_commas(reused(mill.log))
+
+  liters = savings.water(mill)
+  [
+    "Fresh water (L)",
+    liters.without_reuse.with_commas(),
+    liters.with_plan.with_commas(),
+    liters.saved().with_commas(),
+    share_text(liters),
+  ]
 }
+
+fn kwh_text(tenths: Int) -> Text { Tenths.units(tenths).text().with_commas() }
 
 fn heating_row(mill: Mill) -> List<Text> {
-  var on_fresh = i128(0), as_planned = i128(0)
-  for b, bath in mill.day.baths {
-    on_fresh += bath.heating(mill.day.fresh.temp)
-    as_planned += bath.heating(mill.runs[b].fill.quality().temp)
-  }
+  proved require are_baths_filled(mill.day, mill.log)
+  claim result.size == 5
+  claim result[1] == kwh_text(savings.heating(mill).without_reuse)
+  claim result[2] == kwh_text(savings.heating(mill).with_plan)
+  claim result[3] == kwh_text(savings.heating(mill).saved())
 
-  (usual, planned) = (kwh(on_fresh), kwh(as_planned))
-  saved = usual - planned
-  figures = [usual, planned, saved].map(energy => energy.text().with_commas())
-  ["Heating (kWh)"] + figures + [percent(saved.units, usual.units)]
+  heat = savings.heating(mill)
+  [
+    "Heating (kWh)",
+    kwh_text(heat.without_reuse),
+    kwh_text(heat.with_plan),
+    kwh_text(heat.saved()),
+    share_text(heat),
+  ]
 }
 
-fn savings(mill: Mill) -> Text {
+fn savings_table(mill: Mill) -> Text {
+  proved require are_baths_filled(mill.day, mill.log)
+
   heading: List<Text> = ["", "Without reuse", "With this plan", "Saved"]
   rows = [heading, water_row(mill), heating_row(mill)]
   unicode.format_table(rows, [:left, :right, :right, :right, :right])
@@ -156,6 +167,8 @@ fn leftovers(mill: Mill) -> Text {
 }
 
 pub fn report(mill: Mill) -> Text {
-  "TRANSFERS, IN ORDER\n{instructions(mill)}\nSAVINGS\n{savings(mill)}\n"
+  proved require are_baths_filled(mill.day, mill.log)
+
+  "TRANSFERS, IN ORDER\n{instructions(mill)}\nSAVINGS\n{savings_table(mill)}\n"
     + "WATER BALANCE (L)\n{balance(mill)}{leftovers(mill)}"
 }

@@ -45,3 +45,9 @@ test "a day with no baths has no percentages" {
   expect report(audit(day_of([], []), []))
     .contains("Fresh water (L)              0               0      0  -\n")
 }
+
+test "a loss is printed with its sign, unless it rounds to nothing" {
+  expect kwh_text(-232_555) == "-23,255.5" and kwh_text(-1) == "-0.1"
+  expect share_text(Saving { without_reuse: 1000, with_plan: 1001 }) == "-0.1%"
+  expect share_text(Saving { without_reuse: 75_581, with_plan: 75_592 }) == "0.0%"
+}
