@@ -19,8 +19,14 @@ fn read_source(file: cli.FileOrDash) -> List<u8> {
 }
 
 fn main() -> u8 {
-  // Only a plan that has passed the audit is written up.
+  // Only a plan that has passed the audit is written up, and it's audited against the day as read.
   claim before report.report(audited) { mill.audit returned audited }
+  claim before mill.audit(checked, _) { day_file.parse returned checked }
+
+  // A run that plans a day and succeeds has printed that write-up, whole, and nothing else.
+  claim result != 0
+    or not day_file.parse called
+    or any report.report(_) returned text { io.printed() == text.bytes }
 
   options = cli.read<Options>("rinse") catch e { return cli.report(e) }
   source = read_source(options.day) catch e { return io.report(2, "rinse: {e}") }
@@ -32,7 +38,8 @@ fn main() -> u8 {
     panic("the planner broke a rule: {violation}")
   }
 
-  io.with_stdout(add => add(report.report(audited))) catch e {
+  write_up = report.report(audited)
+  io.with_stdout(add => add(write_up)) catch e {
     return io.report(3, "rinse: the instructions are incomplete: {e}")
   }
 

@@ -308,6 +308,11 @@ pub fn audit(day: Day, transfers: [Transfer]) -> Mill {
       == result.drained + result.carried_off() + result.stored()
   }
 
+  // The balance can't be made up by blaming the towels.
+  claim if succeeds {
+    result.carried_off() == day.baths.sum(bath => bath.liters - bath.leaves.liters)
+  }
+
   claim if succeeds {
     every b, bath in day.baths {
       inflow(transfers, :bath(b)) == bath.liters
