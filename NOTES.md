@@ -34,4 +34,7 @@
 - Nothing is saved for tomorrow on purpose, and storing a liter costs 5% of what reusing it gains. A
   little may be left in a tank, where that spares a transfer or dilutes what's there.
 - The planner looks at most 1,000 fillings and emptyings ahead for a use for water.
+- Color, salt and temperature are rounded up to a thousandth each time that water is added to a tank,
+  and when a bath is full. Heating is worked out from that temperature, at 4,186 J for each liter and
+  degree. Reusing water that's colder than fresh can make the heating saved negative.
 - A bath's mixture is shown to one decimal place above 10, rounded down. Leftovers are shown in full.

@@ -9,5 +9,6 @@ python3 "$helpers/make_day.py" 60 6 5 > "$work/day.json"
 start=$(date +%s)
 "$PROGRAM" "$work/day.json" > "$work/report"
 saved=$(python3 "$helpers/replay.py" "$work/day.json" "$work/report")
-echo "saved $saved% in $(( $(date +%s) - start )) s"
-[ "$saved" -ge 55 ]
+water=${saved% *} heat=${saved#* }
+echo "saved $water% of the water and $heat% of the heat in $(( $(date +%s) - start )) s"
+[ "$water" -ge 55 ]

@@ -7,8 +7,9 @@ here=$(dirname "$0")
 check_day() {
   "$PROGRAM" "$1" > report
   saved=$(python3 "$here/replay.py" "$1" report)
-  echo "$1: saved $saved%"
-  [ "$saved" -ge "$2" ]
+  water=${saved% *} heat=${saved#* }
+  echo "$1: saved $water% of the water and $heat% of the heat"
+  [ "$water" -ge "$2" ]
 }
 
 check_day "$here/../examples/morning.json" 40

@@ -1,14 +1,17 @@
 """Carries out printed instructions as an operator would: replay.py DAY REPORT.
 
-It shares nothing with the program, and mixes in exact fractions where the program rounds.
-Prints the percentage of fresh water that was saved.
+It shares nothing with the program. It follows the water twice: in exact fractions, and rounded up
+as NOTES.md says, which has to give every printed figure to its last digit.
+Prints the whole percentages of fresh water and of heating that were saved.
 """
 import json
+import math
 import re
 import sys
 from fractions import Fraction
 
 MEASURES = ("color", "salt", "temp")
+KWH_PER_LITER_DEGREE = Fraction(4186, 3_600_000)
 
 
 def minute(text):
@@ -18,6 +21,23 @@ def minute(text):
 
 def number(text):
     return Fraction(text.replace(",", "").rstrip("%"))
+
+
+def unrounded(quality):
+    return quality
+
+
+def rounded_up(quality):
+    return {m: Fraction(math.ceil(quality[m] * 1000), 1000) for m in MEASURES}
+
+
+def shortened(level):
+    return Fraction(math.floor(level * 10), 10) if level > 10 else level
+
+
+def limits_of(bath, fresh):
+    max_temp = bath.get("max_temp", max(bath.get("heat_to", 100), fresh["temp"]))
+    return {"color": bath["max_color"], "salt": bath["max_salt"], "temp": max_temp}
 
 
 class Vessel:
@@ -31,74 +51,133 @@ class Vessel:
         self.liters = total
 
 
-with open(sys.argv[1]) as file:
-    day = json.load(file, parse_float=Fraction)
-with open(sys.argv[2], encoding="utf-8") as file:
-    instructions, savings, balance = file.read().split("\n\n")
+class Mill:
+    """The mill after a day's instructions. `rounding` is applied to each finished mixture."""
 
-fresh = day["fresh"]
-baths = {bath["name"]: bath for bath in day["baths"]}
-capacities = {tank["name"]: tank["capacity"] for tank in day["tanks"]}
-tanks = {tank["name"]: Vessel(tank.get("holds")) for tank in day["tanks"]}
-fills = {name: Vessel() for name in baths}
-released = dict.fromkeys(baths, 0)
-opening = sum(tank.liters for tank in tanks.values())
-fresh_in = drained = now = 0
+    def __init__(self, day, lines, rounding):
+        self.fresh, self.rounding = day["fresh"], rounding
+        self.baths = {bath["name"]: bath for bath in day["baths"]}
+        self.capacities = {tank["name"]: tank["capacity"] for tank in day["tanks"]}
+        self.tanks = {tank["name"]: Vessel(tank.get("holds")) for tank in day["tanks"]}
+        self.fills = {name: Vessel() for name in self.baths}
+        self.released = dict.fromkeys(self.baths, 0)
+        self.shown = {}
+        self.opening = self.stored()
+        self.fresh_in = self.drained = 0
+        self.moment = (0, False)
 
-for line in instructions.splitlines()[2:]:
-    time, amount, source, target, *notes = re.split(r" {2,}", line)
-    liters = number(amount)
-    assert liters > 0 and minute(time) >= now, line
-    now = minute(time)
+        for line in lines:
+            self.carry_out(line)
 
-    if source == "fresh water":
-        fresh_in += liters
-        quality = fresh
-    elif source in tanks:
-        tanks[source].liters -= liters
-        assert 0 <= tanks[source].liters == number(notes.pop(0)), line
-        quality = tanks[source].quality
-    else:
-        bath, fill = baths[source], fills[source]
-        assert now == minute(bath["end"]) and fill.liters == bath["liters"], line
-        released[source] += liters
-        quality = {m: bath["leaves"][m] + max(fill.quality[m] - fresh[m], 0) for m in ("color", "salt")}
-        quality["temp"] = max(bath["leaves"]["temp"], 0 if "heat_to" in bath else fill.quality["temp"])
+        for name, bath in self.baths.items():
+            fill, limits = self.fills[name], limits_of(bath, self.fresh)
+            assert fill.liters == bath["liters"] and self.released[name] == bath["leaves"]["liters"], name
+            assert all(fill.quality[m] <= limits[m] for m in MEASURES), name
 
-    if target == "drain":
-        drained += liters
-    elif target in tanks:
-        tanks[target].add(liters, quality)
-        assert capacities[target] >= tanks[target].liters == number(notes.pop(0)), line
-    else:
-        assert now == minute(baths[target]["start"]), line
-        fills[target].add(liters, quality)
-        if fills[target].liters == baths[target]["liters"]:
-            for measure, shown in zip(MEASURES, notes, strict=True):
-                assert abs(number(shown) - fills[target].quality[measure]) < 0.11, line
+    def stored(self):
+        return sum(tank.liters for tank in self.tanks.values())
 
-usual_kwh = planned_kwh = 0
-for name, bath in baths.items():
-    fill = fills[name]
-    assert fill.liters == bath["liters"] and released[name] == bath["leaves"]["liters"], name
-    assert fill.quality["color"] <= bath["max_color"] and fill.quality["salt"] <= bath["max_salt"], name
-    assert fill.quality["temp"] <= bath.get("max_temp", max(bath.get("heat_to", 100), fresh["temp"])), name
-    kwh_per_degree = bath["liters"] * 4.186 / 3600
-    usual_kwh += kwh_per_degree * max(bath.get("heat_to", 0) - fresh["temp"], 0)
-    planned_kwh += kwh_per_degree * max(bath.get("heat_to", 0) - fill.quality["temp"], 0)
+    def carry_out(self, line):
+        time, amount, source, target, *notes = re.split(r" {2,}", line)
+        now, liters = minute(time), number(amount)
 
-demand = sum(bath["liters"] for bath in baths.values())
-carried_off = demand - sum(released.values())
-stored = sum(tank.liters for tank in tanks.values())
-assert fresh_in + opening == drained + carried_off + stored
-printed = [number(figure) for figure in re.findall(r"[\d,]+", balance.splitlines()[1])]
-assert printed == [fresh_in] + ([opening] if opening else []) + [drained, carried_off, stored]
+        # Within one minute, baths are emptied before others are filled.
+        moment = (now, target in self.baths)
+        assert liters > 0 and moment >= self.moment, line
+        self.moment = moment
 
-water_row, heating_row = ([number(cell) for cell in row.split()[-4:]] for row in savings.splitlines()[2:])
-assert water_row[:3] == [demand, fresh_in, demand - fresh_in]
-assert abs(water_row[3] - 100 * (demand - fresh_in) / demand) <= 0.05
+        if source == "fresh water":
+            assert target in self.baths and self.fills[target].liters == 0, line
+            self.fresh_in += liters
+            quality = self.fresh
+        elif source in self.tanks:
+            assert target not in self.tanks, line
+            self.tanks[source].liters -= liters
+            assert 0 <= self.tanks[source].liters == number(notes.pop(0)), line
+            quality = self.tanks[source].quality
+        else:
+            bath, fill = self.baths[source], self.fills[source]
+            assert target not in self.baths, line
+            assert now == minute(bath["end"]) and fill.liters == bath["liters"], line
+            self.released[source] += liters
+            quality = {m: bath["leaves"][m] + max(fill.quality[m] - self.fresh[m], 0) for m in ("color", "salt")}
+            quality["temp"] = max(bath["leaves"]["temp"], 0 if "heat_to" in bath else fill.quality["temp"])
 
-# The program rounds each temperature up to a thousandth of a degree, and each total to 0.1 kWh.
-assert abs(heating_row[0] - usual_kwh) < 0.051
-assert abs(heating_row[1] - planned_kwh) < 0.051 + usual_kwh / 10_000
-print(int(water_row[3]))
+        if target == "drain":
+            self.drained += liters
+        elif target in self.tanks:
+            tank = self.tanks[target]
+            tank.add(liters, quality)
+            tank.quality = self.rounding(tank.quality)
+            assert self.capacities[target] >= tank.liters == number(notes.pop(0)), line
+        else:
+            bath, fill = self.baths[target], self.fills[target]
+            assert now == minute(bath["start"]), line
+            fill.add(liters, quality)
+            if fill.liters == bath["liters"]:
+                fill.quality = self.rounding(fill.quality)
+                self.shown[target] = {m: number(notes.pop(0)) for m in MEASURES}
+
+        assert not notes, line
+
+    def heating(self, temp_of):
+        """In kWh, to the nearest tenth."""
+        liter_degrees = sum(
+            bath["liters"] * max(bath.get("heat_to", 0) - temp_of(name), 0) for name, bath in self.baths.items()
+        )
+        return Fraction(math.floor(liter_degrees * KWH_PER_LITER_DEGREE * 10 + Fraction(1, 2)), 10)
+
+
+def check_saving(row, usual, planned):
+    """Returns the percentage that was saved."""
+    *figures, share = row.split()[-4:]
+    assert [number(figure) for figure in figures] == [usual, planned, usual - planned], row
+    if usual == 0:
+        assert share == "-", row
+        return 0
+    assert abs(number(share) - Fraction(100 * (usual - planned), usual)) <= Fraction(1, 20), row
+    return number(share)
+
+
+def leftovers(report):
+    """Returns each tank's `holds` for tomorrow's file, by its name."""
+    holds = {}
+    for line in report.split("\n\n")[2].splitlines()[2:]:
+        name, *figures = re.fullmatch(r"(.+) is left with (\S+) L: color (\S+), salt (\S+), (\S+) °C", line).groups()
+        assert name not in holds, line
+        holds[name] = dict(zip(("liters", *MEASURES), map(number, figures)))
+    return holds
+
+
+def replay(source, report):
+    """Checks all that's printed, and returns the percentages of fresh water and of heating saved."""
+    day = json.loads(source, parse_float=Fraction)
+    instructions, savings, balance = (part.splitlines() for part in report.split("\n\n"))
+    exact, mill = (Mill(day, instructions[2:], rounding) for rounding in (unrounded, rounded_up))
+
+    # Rounding never hides anything, and adds less than a hundredth of a unit.
+    real_vessels = exact.fills | exact.tanks
+    for name, vessel in (mill.fills | mill.tanks).items():
+        assert all(0 <= vessel.quality[m] - real_vessels[name].quality[m] < 0.01 for m in MEASURES), name
+
+    for name, fill in mill.fills.items():
+        assert mill.shown[name] == {m: shortened(fill.quality[m]) for m in MEASURES}, name
+
+    demand = sum(bath["liters"] for bath in day["baths"])
+    totals = [mill.drained, demand - sum(mill.released.values()), mill.stored()]
+    assert mill.fresh_in + mill.opening == sum(totals)
+    printed = [number(figure) for figure in re.findall(r"[\d,]+", balance[1])]
+    assert printed == [mill.fresh_in] + ([mill.opening] if mill.opening else []) + totals, balance[1]
+
+    left = {name: {"liters": tank.liters, **tank.quality} for name, tank in mill.tanks.items() if tank.liters}
+    assert leftovers(report) == left, balance[2:]
+
+    usual_kwh = mill.heating(lambda _: mill.fresh["temp"])
+    planned_kwh = mill.heating(lambda name: mill.fills[name].quality["temp"])
+    water_row, heating_row = savings[2:]
+    return check_saving(water_row, demand, mill.fresh_in), check_saving(heating_row, usual_kwh, planned_kwh)
+
+
+if __name__ == "__main__":
+    with open(sys.argv[1], encoding="utf-8") as day_file, open(sys.argv[2], encoding="utf-8") as report_file:
+        print(*map(int, replay(day_file.read(), report_file.read())))
