@@ -12,3 +12,6 @@ saved=$(python3 "$helpers/replay.py" "$work/day.json" "$work/report")
 water=${saved% *} heat=${saved#* }
 echo "saved $water% of the water and $heat% of the heat in $(( $(date +%s) - start )) s"
 [ "$water" -ge 55 ]
+
+# A planner that ignores heat only saves 36% of it.
+[ "$heat" -ge 37 ]

@@ -3,25 +3,27 @@
 set -eu
 here=$(dirname "$0")
 
-# Takes a day's file, and the percentage of fresh water that its plan has to save.
+# Takes a day's file, and the percentages of fresh water and of heating that its plan has to save.
 check_day() {
   "$PROGRAM" "$1" > report
   saved=$(python3 "$here/replay.py" "$1" report)
   water=${saved% *} heat=${saved#* }
   echo "$1: saved $water% of the water and $heat% of the heat"
   [ "$water" -ge "$2" ]
+  [ "$heat" -ge "$3" ]
 }
 
-check_day "$here/../examples/morning.json" 40
+check_day "$here/../examples/morning.json" 40 29
 
 python3 "$here/make_day.py" 1 2 1 > one-machine.json
-check_day one-machine.json 44
+check_day one-machine.json 44 28
 
 # The same day always gets the same plan.
 "$PROGRAM" - < one-machine.json | cmp - report
 
+# A planner that ignores heat saves more water on this day, but only 33% of the heat.
 python3 "$here/make_day.py" 12 4 3 > twelve-machines.json
-check_day twelve-machines.json 52
+check_day twelve-machines.json 52 34
 
 # A plan that couldn't be written is a failure.
 if [ -c /dev/full ]; then
