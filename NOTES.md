@@ -29,7 +29,7 @@
   if it has a field that isn't known. Names are compared without case, and can't be "fresh water" or
   "drain".
 - Times go up to 47:59, liters to a billion, color and salt to a million, and temperatures from 0 to
-  100.
+  100. A tank may start with color and salt up to two million, the most that a day can leave in it.
 - A transfer has to be worth 1% of the median bath's liters, so dribbles of water aren't reused.
 - Nothing is saved for tomorrow on purpose, and storing a liter costs 5% of what reusing it gains. A
   little may be left in a tank, where that spares a transfer or dilutes what's there.

@@ -9,6 +9,11 @@ pub data BadDay { message: Text }
 
 type Reading = Decimal(3)
 type Concentration = Reading where 0 <= it <= 1_000_000
+
+// Used water is as stated, plus what its bath was given. So this is the most that a tank can be
+// left with, for tomorrow's file.
+type Leftover = Reading where 0 <= it <= 2_000_000
+
 type Celsius = Reading where 0 <= it <= 100
 type Volume = Int where 1 <= it <= max_liters
 type Name = Text where is_name(it), "must be one line of text, and not blank"
@@ -18,7 +23,8 @@ const boiling: Celsius = 100
 data DayEntry is Json { fresh: FreshEntry, tanks: List<TankEntry>, baths: List<BathEntry> }
 data FreshEntry { color: Concentration, salt: Concentration, temp: Celsius }
 data WaterEntry { liters: Liters, color: Concentration, salt: Concentration, temp: Celsius }
-data TankEntry { name: Name, capacity: Volume, holds: WaterEntry? }
+data HeldEntry { liters: Liters, color: Leftover, salt: Leftover, temp: Celsius }
+data TankEntry { name: Name, capacity: Volume, holds: HeldEntry? }
 
 data BathEntry {
   name: Name,
@@ -37,11 +43,15 @@ fn is_name(text: Str) -> Bool {
     and text.char_list().all(c => c is not '\n' | '\t' and not c.is_unsafe_to_print())
 }
 
-fn quality_of(color: Concentration, salt: Concentration, temp: Celsius) -> Quality {
+fn quality_of(color: Reading, salt: Reading, temp: Celsius) -> Quality {
   Quality { color: color.units, salt: salt.units, temp: temp.units }
 }
 
 fn WaterEntry.water(self) -> Water {
+  Water { liters: @liters, quality: quality_of(@color, @salt, @temp) }
+}
+
+fn HeldEntry.water(self) -> Water {
   Water { liters: @liters, quality: quality_of(@color, @salt, @temp) }
 }
 

@@ -69,3 +69,10 @@ test "a misspelled limit or a number out of range is refused by name" {
   expect refusal("900", each("-1", "900.0001", "1000001")).contains("baths[0].max_salt")
   expect refusal("55.5", "101").contains("baths[0].leaves.temp")
 }
+
+test "a tank may start with anything that yesterday could leave in it" {
+  expect refusal(`"color": 3,`, each(`"color": 1019549.778,`, `"color": 2000000,`)) == "accepted"
+  expect refusal("400", "2000000") == "accepted"
+  expect refusal("400", "2000000.001").contains("tanks[0].holds.salt")
+  expect refusal("2000", "1000000.001").contains("baths[0].leaves.salt")
+}
