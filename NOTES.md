@@ -26,8 +26,8 @@
 - An unheated bath's water leaves at least as hot as it came in. A heated one's leaves as stated.
 - Where fresh water is hotter than `heat_to`, the default `max_temp` is the fresh water's temperature.
 - A day is refused if fresh water is beyond a bath's limits, if a bath leaves more than it takes, or
-  if it has a field that isn't known. Names are compared without case, and can't be "fresh water" or
-  "drain".
+  if it has a field that isn't known. Names are compared without case, invisible characters or the
+  kind and number of spaces between words, and can't be "fresh water" or "drain".
 - Times go up to 47:59, liters to a billion, color and salt to a million, and temperatures from 0 to
   100. A tank may start with color and salt up to two million, the most that a day can leave in it.
 - A transfer has to be worth 1% of the median bath's liters, so dribbles of water aren't reused.

@@ -38,8 +38,19 @@ data BathEntry {
   leaves: WaterEntry,
 }
 
+// Names with the same key are the same to an operator, who can't see a pasted no-break space or a
+// character of no width.
+fn printed_key(name: Str) -> Text {
+  var visible = ""
+  for c in name.chars {
+    if not unicode.is_default_ignorable(c) { visible.push_char(c) }
+  }
+
+  unicode.name_key(unicode.words(visible).join(" "))
+}
+
 fn is_name(text: Str) -> Bool {
-  not unicode.trim(text).is_empty()
+  not printed_key(text).is_empty()
     and text.char_list().all(c => c is not '\n' | '\t' and not c.is_unsafe_to_print())
 }
 
@@ -111,9 +122,9 @@ fn BathEntry.bath(self, fresh: FreshEntry) -> Bath {
 
 // Instructions only give names, so no two places may share one.
 fn check_names(day: Day) {
-  var taken = Set.of([unicode.name_key("fresh water"), unicode.name_key("drain")])
+  var taken = Set.of([printed_key("fresh water"), printed_key("drain")])
   for name in day.tanks.map(tank => tank.name) + day.baths.map(bath => bath.name) {
-    if not taken.add(unicode.name_key(name)) {
+    if not taken.add(printed_key(name)) {
       fail BadDay { message: "the name \"{name}\" is already in use" }
     }
   }

@@ -63,6 +63,13 @@ test "names can't be confused" {
     == `"baths[0].name": must be one line of text, and not blank`
 }
 
+test "names that would be printed alike can't be used" {
+  expect refusal("Scour", each("fresh  water", `fresh\u00a0water`, `drain\u200b`, `\u00adA`))
+    .ends_with("is already in use")
+  expect refusal("Scour", `\u200b`) == `"baths[0].name": must be one line of text, and not blank`
+  expect refusal("Scour", each("freshwater", "A 1", `رنگ\u200cکاری`)) == "accepted"
+}
+
 test "a misspelled limit or a number out of range is refused by name" {
   expect refusal("heat_to", "max_tmp").contains("max_tmp")
   expect refusal("1000", each("0", "1.5", "1000000001")).contains("baths[0].liters")
