@@ -24,6 +24,12 @@ test "small tanks share one bath's water" {
   expect liters_saved(day) == 700
 }
 
+test "a dribble of water isn't worth its transfers" {
+  baths = [bath(6, 1000, leaves: quality(2)), bath(8, 1000, limits(5))]
+  expect liters_saved(day_of([15], baths)) == 0
+  expect liters_saved(day_of([25], baths)) == 25
+}
+
 test "dark water is kept out of a tank that a pale shade needs" {
   day = day_of(
     [2000, 2000],

@@ -29,6 +29,20 @@ test "a heated bath draws the hot tank first, and an unheated one the cold" {
   expect router.transfers(router.usual_choices())[0].source == :tank(expected)
 }
 
+test "a score weighs water, heat, storing and transfers as the notes say" {
+  day = day_of(
+    [500],
+    [bath(1, 1000, leaves: quality(0, 0, 60)), bath(3, 2000, heat_to: 90), bath(5, 9000)],
+  )
+  var router = Router(day), tanks = router.opening_tanks()
+  var choices = router.usual_choices()
+  choices[1][0] = Choice { moves: 500 }
+
+  // 500 liters are stored, and reused at 40 degrees above fresh. The day takes 8 transfers.
+  expected = 500.0 * 1.4 - 500.0 * 0.05 - 8.0 * 2000.0 * 0.01
+  expect (router.run(choices, 0, 6, edit tanks, _ => {}) - expected).abs() < 1e-6
+}
+
 test "any choices at all pass the audit" (seed: Int) {
   day = random_day(seed, 20)
   var router = Router(day), rng = random.new(seed)
