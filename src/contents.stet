@@ -93,8 +93,6 @@ pub proof fn mixture_rounds_one_way(mixture: Mixture, rounded: Quality) {
   require is_rounded_up(rounded.temp, mixture.heat, mixture.liters)
   claim every measure: Measure {
     reading(rounded, measure) == diluted(amount_in(mixture, measure), mixture.liters)
-  } by {
-    rounds_one_way(reading(rounded, measure), amount_in(mixture, measure), mixture.liters)
   }
 }
 

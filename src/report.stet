@@ -82,7 +82,6 @@ fn instruction_rows(mill: Mill) -> List<List<Text>> {
   var rows = List<List<Text>>()
   for i, transfer in mill.log {
     invariant rows.size == i
-    invariant every j in 0..i { says(rows[j], mill.day, mill.log[j], mill.gauges[j]) }
 
     rows.push(instruction(mill.day, transfer, mill.gauges[i]))
   }

@@ -38,11 +38,6 @@ pub fn water(mill: Mill) -> Saving {
   // Every liter that's called saved is one that a tank gave to a bath.
   claim result.without_reuse - result.with_plan == reused(mill.log)
 
-  proof sum_same(
-    range_list(0, mill.runs.size),
-    b => mill.runs[b].fill.liters,
-    b => mill.day.baths[b].liters,
-  )
   Saving { without_reuse: mill.day.baths.sum(bath => Int(bath.liters)), with_plan: mill.fresh_in }
 }
 

@@ -73,6 +73,7 @@ pub spec fn exactly_delivered(day: Day, log: [Transfer], b: Size, measure: Measu
   sum_of(earlier, times(exact_strength(day, before, last.source, measure), last.liters))
 }
 
+// This and the next lemma go back through the log together, one transfer at a time.
 pub proof fn delivery_is_not_understated(day: Day, log: [Transfer], b: Size, measure: Measure) {
   decreases (log.size, 0)
   claim is_at_most(exactly_delivered(day, log, b, measure), delivered(day, log, b, measure))
@@ -85,12 +86,6 @@ pub proof fn delivery_is_not_understated(day: Day, log: [Transfer], b: Size, mea
   (exact, rounded) =
     (exact_strength(day, before, last.source, measure), strength(day, before, last.source, measure))
   bound_times(exact, rounded, last.liters)
-  bound_sum(
-    exactly_delivered(day, before, b, measure),
-    delivered(day, before, b, measure),
-    times(exact, last.liters),
-    rounded * last.liters,
-  )
 }
 
 proof fn strength_is_not_understated(day: Day, log: [Transfer], place: Place, measure: Measure) {
@@ -100,7 +95,6 @@ proof fn strength_is_not_understated(day: Day, log: [Transfer], place: Place, me
   if place is :bath(b) and day.baths.get(b) is some(bath) {
     delivery_is_not_understated(day, log, b, measure)
     (exact, rounded) = (exactly_delivered(day, log, b, measure), delivered(day, log, b, measure))
-    bound_over(exact, rounded, bath.liters)
     bound_passed_on(
       bath,
       day.fresh,
@@ -125,11 +119,6 @@ proof fn strength_is_not_understated(day: Day, log: [Transfer], place: Place, me
   }
 }
 
-proof fn bound_sum(a: Fraction, m: Int, b: Fraction, n: Int) {
-  require is_at_most(a, m), is_at_most(b, n)
-  claim is_at_most(sum_of(a, b), m + n)
-}
-
 proof fn bound_times(a: Fraction, m: Int, liters: Int) {
   require is_at_most(a, m), liters >= 0
   claim is_at_most(times(a, liters), m * liters)
@@ -147,9 +136,6 @@ proof fn bound_mix(a: Fraction, m: Int, held: Int, b: Fraction, n: Int, added: I
     diluted(held * m + added * n, held + added),
   )
 
-  bound_times(a, m, held)
-  bound_times(b, n, added)
-  bound_sum(times(a, held), m * held, times(b, added), n * added)
   bound_over(sum_of(times(a, held), times(b, added)), held * m + added * n, held + added)
 }
 
