@@ -9,6 +9,9 @@
   it, and counts it beside the fresh water. With empty tanks, the balance is exactly the spec's.
 - **How much is heat worth?** The spec only says that it's favored. Here a liter that spares 40 °C
   of heating counts as 1.4 liters saved.
+- **Does a heated bath cool water that's too hot for it?** If its `max_temp` lets it be filled hotter
+  than it's said to leave, its water is still taken to leave as stated. That never overstates the heat
+  saved. But if the bath doesn't cool it, a later bath could get water above its own `max_temp`.
 
 ## Rules that must always hold
 1. Fresh water in, with any that the tanks began with, equals water drained, carried off or still

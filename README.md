@@ -62,17 +62,43 @@ isn't always the best possible. The same file always gives the same plan. A day 
 tanks takes about 5 seconds, and one of 1,660 baths and six tanks about 50.
 
 ## What's proved, and what's tested
-The search isn't proved. Its plan is checked on every run, by an audit (src/mill.stet), and the program
-stops without instructions if that fails. It's proved that in any plan that passes the audit:
+**Checked on every run.** The search isn't proved. Its plan goes through an audit (src/mill.stet), and
+the program stops without instructions if that fails. It's proved that only an audited plan is written
+up, and that a run which plans a day and exits with 0 has printed that write-up whole.
+
+**Proved of any plan that passes the audit,** for the day as it was read:
 
 - Fresh water in, with any that the tanks began with, equals water drained, carried off or still
-  stored, to the liter. The fresh, drained and stored totals are those of the transfers.
-- No bath's complete fill is beyond its limit on color, salt or temperature. Each mixing step loses
-  no color, salt or heat, and only ever rounds up.
+  stored, to the liter. The totals are those of the transfers, and the towels carry off just what the
+  day's file says.
+- The mixture that the transfers deliver to a bath is within its limits on color, salt and temperature.
+  That follows the water through every earlier tank and bath, both as the program rounds it
+  (src/contents.stet) and in exact fractions (src/unrounded.stet).
 - Transfers are in order of time. A bath takes exactly its liters, at its start, and releases exactly
   what it leaves, at its end and no sooner.
 - After every transfer, no tank is over its capacity or has given more than it held.
+- All reuse goes through a tank. Tanks are only filled from baths, and fresh water only goes to baths.
+- There's one row of instructions for each transfer, in order, with its time, liters and places, and
+  the level that the transfers so far leave in its tank.
+- The fresh water in the savings is that of the transfers, and the liters saved are just those that
+  tanks gave to baths.
+- The heating is what the baths need from the temperatures that the transfers deliver, to the nearest
+  0.1 kWh. Those temperatures are rounded up to a thousandth of a degree at each mixing. Used water is
+  never taken to be hotter than both its stated temperature and its bath's fill.
 
-These are only tested: reading the file, the printed text and its savings, that the planner's plans
-always pass the audit, and how good they are. Tiny days are compared with an exhaustive search, and
-whole printed days are replayed in exact fractions by a separate script (test/replay.py).
+**Where the proofs stop.** They take the rules for mixing and for used water in NOTES.md as given, and
+can't show that a real mill follows them. They end at the cells of the two tables. For a bath's
+mixture, the heating, the percentages, the balance and the tanks' leftovers, they end at the numbers.
+
+**Only tested:**
+
+- Reading the file, with its defaults and refusals.
+- Writing those numbers as text, and laying out the page. A separate script (test/replay.py) carries out
+  whole printed days, and checks every figure to its last digit. It gets three ordinary days and 150
+  small, odd ones, with `max_temp` and tanks that start with water. Each odd day is run again from its
+  own printed leftovers.
+- That a bath gets its fresh water first, and that within a minute, emptying comes before filling.
+- That the planner's plans always pass the audit, so that a valid day gets its instructions.
+- How good the plans are. Tiny days are compared with an exhaustive search, and the ordinary days have
+  floors on the water and the heat that they save. So does a day of 1,661 baths, in
+  slow/large_day.sh, which is run by hand.
