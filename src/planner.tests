@@ -106,6 +106,11 @@ test "hot water is still reused when no bath needs heat, up to the limit on temp
   expect fill_temps(day) == [20, 45] and liters_saved(day) == 500
 }
 
+test "a rinse that cools its fresh water passes it on as cool as the day says" {
+  day = day_of([1000], [bath(6, 1000, leaves: quality(0, 0, 12)), bath(8, 1000, heat_to: 60)])
+  expect fill_temps(day) == [20, 12]
+}
+
 test "no more is saved than will be used" {
   mill = planned(day_of([5000], [bath(6, 4000, leaves: quality(2)), bath(8, 1237, limits(5))]))
   expect (mill.fresh_in, mill.stored()) == (4000, 0)
