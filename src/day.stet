@@ -23,6 +23,9 @@ pub data Day { fresh: Quality, tanks: List<Tank>, baths: List<Bath> }
 
 // Returns the quality of the water that this bath leaves, if it's filled with `received`.
 pub fn Bath.used_quality(self, received: Quality, fresh: Quality) -> Quality {
+  // On fresh water, a bath leaves just what the day's file says.
+  claim if received == fresh { result == @leaves.quality }
+
   // Passing through a bath never hides the color or the salt that reused water brought.
   claim result.color == @leaves.quality.color + max(received.color - fresh.color, 0)
   claim result.salt == @leaves.quality.salt + max(received.salt - fresh.salt, 0)
