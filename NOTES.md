@@ -26,7 +26,7 @@
 - All reuse goes through a tank. Any bath can reach any tank, and a transfer takes no time.
 - Within one minute, baths are emptied before others are filled, so that water can be used at once.
 - A bath gets its fresh water first. Its limits apply to the complete fill, and not partway through.
-- An unheated bath's water leaves at least as hot as it came in. A heated one's leaves as stated.
+- An unheated bath cools its water no more than it does fresh. A heated one's leaves as stated.
 - Where fresh water is hotter than `heat_to`, the default `max_temp` is the fresh water's temperature.
 - A day is refused if fresh water is beyond a bath's limits, if a bath leaves more than it takes, or
   if it has a field that isn't known. Names are compared without case, invisible characters or the

@@ -30,20 +30,24 @@ pub fn Bath.used_quality(self, received: Quality, fresh: Quality) -> Quality {
   claim result.color == @leaves.quality.color + max(received.color - fresh.color, 0)
   claim result.salt == @leaves.quality.salt + max(received.salt - fresh.salt, 0)
 
-  // An unheated bath's water leaves at least as hot as it came in. A heated one's leaves as stated.
+  // An unheated bath cools its water no more than it does fresh. A heated one's leaves as stated.
   claim result.temp >= @leaves.quality.temp
-  claim if @heat_to is none { result.temp >= received.temp }
+  claim if @heat_to is none {
+    received.temp - result.temp <= max(fresh.temp - @leaves.quality.temp, 0)
+  }
+
   claim if @heat_to is not none { result.temp == @leaves.quality.temp }
 
   // No heat is made up, for a later bath to count as saved.
   claim result.temp <= @leaves.quality.temp or result.temp <= received.temp
 
   usual = @leaves.quality
+  cooling = max(fresh.temp - usual.temp, 0)
   Quality {
     color: usual.color + max(received.color - fresh.color, 0),
     salt: usual.salt + max(received.salt - fresh.salt, 0),
     // A heated bath follows its own program, whatever it was filled with.
-    temp: if @heat_to is none { max(usual.temp, received.temp) } else { usual.temp },
+    temp: if @heat_to is none { max(usual.temp, received.temp - cooling) } else { usual.temp },
   }
 }
 

@@ -31,7 +31,8 @@ spec fn exactly_passed_on(
 ) -> Fraction {
   stated = reading(bath.leaves.quality, measure)
   if measure is :temp {
-    return if bath.heat_to is none { at_least(received, stated) } else { whole(stated) }
+    if bath.heat_to is not none { return whole(stated) }
+    return at_least(sum_of(received, whole(min(stated - fresh.temp, 0))), stated)
   }
 
   at_least(sum_of(received, whole(stated - reading(fresh, measure))), stated)
