@@ -48,6 +48,20 @@ test "each limit is enforced" {
   expect audit(day, good_plan()) fails :beyond_limits
 }
 
+test "hot water isn't cooled by passing through a bath that has a heater" {
+  wash = bath(6, 100, leaves: quality(0, 0, 40), heat_to: 40)
+  var day = day_of([100], [wash, bath(8, 100, limits(0, 0, 40))])
+  day.tanks[0].holds = Water { liters: 100, quality: quality(0, 0, 90) }
+  plan = [
+    pour(6, :tank(0), :bath(0), 100),
+    pour(7, :bath(0), :tank(0), 100),
+    pour(8, :tank(0), :bath(1), 100),
+    pour(9, :bath(1), :drain, 100),
+  ]
+
+  expect audit(day, plan) fails :beyond_limits
+}
+
 test "a tank or a bath can't be overfilled" {
   expect audit_with(1, pour(7, :bath(0), :tank(0), 61)) fails :overflow
   expect audit_with(0, pour(6, :fresh, :bath(0), 101)) fails :overflow
