@@ -38,6 +38,11 @@ pub fn Bath.used_quality(self, received: Quality, fresh: Quality) -> Quality {
 
   claim if @heat_to is not none { result.temp == @leaves.quality.temp }
 
+  // No heat goes missing, to reach a later bath unseen: a bath never cools its water by more than
+  // it does on fresh, from the hottest that it then starts at.
+  claim received.temp - result.temp
+    <= max(max(fresh.temp, @heat_to else 0) - @leaves.quality.temp, 0)
+
   // No heat is made up, for a later bath to count as saved.
   claim result.temp <= @leaves.quality.temp or result.temp <= received.temp
 
