@@ -9,9 +9,11 @@
   it, and counts it beside the fresh water. With empty tanks, the balance is exactly the spec's.
 - **How much is heat worth?** The spec only says that it's favored. Here a liter that spares 40 °C
   of heating counts as 1.4 liters saved.
-- **Does a heated bath cool water that's too hot for it?** If its `max_temp` lets it be filled hotter
-  than it's said to leave, its water is still taken to leave as stated. That never overstates the heat
-  saved. But if the bath doesn't cool it, a later bath could get water above its own `max_temp`.
+- **How hot does a bath leave water that came in warmer or colder than fresh?** One run on fresh water
+  can't say. Take a rinse that hot towels warm from 25 °C to 60. Filled at 60, it's taken to leave at 60,
+  but may really reach 80, and take a later bath past its `max_temp`. Filled at 5, it's still taken to
+  leave at 60, which overstates the heat saved. Adding the fill's extra heat, as with salt, would keep
+  every `max_temp`, but would report heat as saved that isn't there.
 
 ## Rules that must always hold
 1. Fresh water in, with any that the tanks began with, equals water drained, carried off or still
@@ -26,7 +28,8 @@
 - All reuse goes through a tank. Any bath can reach any tank, and a transfer takes no time.
 - Within one minute, baths are emptied before others are filled, so that water can be used at once.
 - A bath gets its fresh water first. Its limits apply to the complete fill, and not partway through.
-- An unheated bath cools its water no more than it does fresh. A heated one's leaves as stated.
+- Used water is at least as hot as stated, and a bath never cools it by more than it does on fresh. So
+  one that's heated to 80 °C and leaves at 75 is taken to leave at 85 if it's filled at 90.
 - Where fresh water is hotter than `heat_to`, the default `max_temp` is the fresh water's temperature.
 - A day is refused if fresh water is beyond a bath's limits, if a bath leaves more than it takes, or
   if it has a field that isn't known. Names are compared without case, invisible characters or the

@@ -83,8 +83,10 @@ up, and that a run which plans a day and exits with 0 has printed that write-up 
 - The fresh water in the savings is that of the transfers, and the liters saved are just those that
   tanks gave to baths.
 - The heating is what the baths need from the temperatures that the transfers deliver, to the nearest
-  0.1 kWh. Those temperatures are rounded up to a thousandth of a degree at each mixing. Used water is
-  never taken to be hotter than both its stated temperature and its bath's fill.
+  0.1 kWh. Those temperatures are rounded up to a thousandth of a degree at each mixing.
+- A bath that's run on fresh water leaves just what the day's file says. On any water, it's never taken
+  to cool that by more than it does on fresh, or to leave it hotter than both the stated temperature
+  and its fill.
 
 **Where the proofs stop.** They take the rules for mixing and for used water in NOTES.md as given, and
 can't show that a real mill follows them. They end at the cells of the two tables. For a bath's

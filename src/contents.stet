@@ -32,8 +32,7 @@ pub spec fn diluted(amount: Int, liters: Int) -> Int {
 pub spec fn passed_on(bath: Bath, fresh: Quality, measure: Measure, received: Int) -> Int {
   stated = reading(bath.leaves.quality, measure)
   if measure is not :temp { return stated + max(received - reading(fresh, measure), 0) }
-  if bath.heat_to is not none { return stated }
-  max(stated, received - max(fresh.temp - stated, 0))
+  stated + max(received - max(stated, max(fresh.temp, bath.heat_to else 0)), 0)
 }
 
 // The level in the water that `place` would give, after the transfers in `log`.

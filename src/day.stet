@@ -30,16 +30,12 @@ pub fn Bath.used_quality(self, received: Quality, fresh: Quality) -> Quality {
   claim result.color == @leaves.quality.color + max(received.color - fresh.color, 0)
   claim result.salt == @leaves.quality.salt + max(received.salt - fresh.salt, 0)
 
-  // An unheated bath cools its water no more than it does fresh. A heated one's leaves as stated.
+  // It leaves as stated, unless it's filled hotter than a run on fresh water starts.
   claim result.temp >= @leaves.quality.temp
-  claim if @heat_to is none {
-    received.temp - result.temp <= max(fresh.temp - @leaves.quality.temp, 0)
-  }
-
-  claim if @heat_to is not none { result.temp == @leaves.quality.temp }
+  claim if received.temp <= max(fresh.temp, @heat_to else 0) { result.temp == @leaves.quality.temp }
 
   // No heat goes missing, to reach a later bath unseen: a bath never cools its water by more than
-  // it does on fresh, from the hottest that it then starts at.
+  // it does on fresh.
   claim received.temp - result.temp
     <= max(max(fresh.temp, @heat_to else 0) - @leaves.quality.temp, 0)
 
@@ -47,12 +43,12 @@ pub fn Bath.used_quality(self, received: Quality, fresh: Quality) -> Quality {
   claim result.temp <= @leaves.quality.temp or result.temp <= received.temp
 
   usual = @leaves.quality
-  cooling = max(fresh.temp - usual.temp, 0)
+  usual_start = max(fresh.temp, @heat_to else 0)
+  cooling = max(usual_start - usual.temp, 0)
   Quality {
     color: usual.color + max(received.color - fresh.color, 0),
     salt: usual.salt + max(received.salt - fresh.salt, 0),
-    // A heated bath follows its own program, whatever it was filled with.
-    temp: if @heat_to is none { max(usual.temp, received.temp - cooling) } else { usual.temp },
+    temp: max(usual.temp, received.temp - cooling),
   }
 }
 

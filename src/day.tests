@@ -15,6 +15,13 @@ test "extra color and salt pass through a bath, and heat through an unheated one
   expect rinse(60).used_quality(received, fresh) == Quality { color: 15, salt: 550, temp: 40 }
 }
 
+test "a bath that's filled hotter than it usually starts only cools its water as much as usual" {
+  received = Quality { ..fresh, temp: 90 }
+  expect rinse(60).used_quality(received, fresh).temp == 70
+  expect rinse(each(none, 30)).used_quality(received, fresh).temp == 90
+  expect rinse(each(none, 30)).used_quality(received, Quality { temp: 45 }).temp == 85
+}
+
 test "a bath that's filled cooler than it leaves adds no more heat than was measured" {
   received = Quality { ..fresh, temp: each(5, 39, 40) }
   expect rinse(each(none, 60)).used_quality(received, fresh).temp == 40

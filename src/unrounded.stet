@@ -30,12 +30,13 @@ spec fn exactly_passed_on(
   received: Fraction,
 ) -> Fraction {
   stated = reading(bath.leaves.quality, measure)
-  if measure is :temp {
-    if bath.heat_to is not none { return whole(stated) }
-    return at_least(sum_of(received, whole(min(stated - fresh.temp, 0))), stated)
+  allowed_for = if measure is :temp {
+    max(stated, max(fresh.temp, bath.heat_to else 0))
+  } else {
+    reading(fresh, measure)
   }
 
-  at_least(sum_of(received, whole(stated - reading(fresh, measure))), stated)
+  at_least(sum_of(received, whole(stated - allowed_for)), stated)
 }
 
 spec fn exact_strength(day: Day, log: [Transfer], place: Place, measure: Measure) -> Fraction {

@@ -101,8 +101,8 @@ class Mill:
             assert now == minute(bath["end"]) and fill.liters == bath["liters"], line
             self.released[source] += liters
             quality = {m: bath["leaves"][m] + max(fill.quality[m] - self.fresh[m], 0) for m in ("color", "salt")}
-            cooling = max(self.fresh["temp"] - bath["leaves"]["temp"], 0)
-            quality["temp"] = max(bath["leaves"]["temp"], 0 if "heat_to" in bath else fill.quality["temp"] - cooling)
+            cooling = max(max(self.fresh["temp"], bath.get("heat_to", 0)) - bath["leaves"]["temp"], 0)
+            quality["temp"] = max(bath["leaves"]["temp"], fill.quality["temp"] - cooling)
 
         if target == "drain":
             self.drained += liters
