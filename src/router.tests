@@ -29,6 +29,17 @@ test "a heated bath draws the hot tank first, and an unheated one the cold" {
   expect router.transfers(router.usual_choices())[0].source == :tank(expected)
 }
 
+test "dark water goes into a bath after the clean water that dilutes it" {
+  var day = day_of([100, 100], [bath(6, 100, limits(10))])
+  dark = each(0, 1)
+  day.tanks[dark].holds = Water { liters: 10, quality: quality(100) }
+  day.tanks[1 - dark].holds = Water { liters: 90, quality: quality(0) }
+
+  var router = Router(day)
+  expect router.transfers(router.usual_choices()).map(transfer => transfer.source)
+    == [:tank(1 - dark), :tank(dark), :bath(0)]
+}
+
 test "a score weighs water, heat, storing and transfers as the notes say" {
   day = day_of(
     [500],
