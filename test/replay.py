@@ -40,6 +40,10 @@ def limits_of(bath, fresh):
     return {"color": bath["max_color"], "salt": bath["max_salt"], "temp": max_temp}
 
 
+def is_within(quality, limits):
+    return all(quality[m] <= limits[m] for m in MEASURES)
+
+
 class Vessel:
     def __init__(self, water=None):
         self.liters = water["liters"] if water else 0
@@ -62,6 +66,7 @@ class Mill:
         self.fills = {name: Vessel() for name in self.baths}
         self.released = dict.fromkeys(self.baths, 0)
         self.shown = {}
+        self.pours = {name: [] for name in self.baths}  # the water of each, and what the bath then holds
         self.opening = self.stored()
         self.fresh_in = self.drained = 0
         self.moment = (0, False)
@@ -72,7 +77,7 @@ class Mill:
         for name, bath in self.baths.items():
             fill, limits = self.fills[name], limits_of(bath, self.fresh)
             assert fill.liters == bath["liters"] and self.released[name] == bath["leaves"]["liters"], name
-            assert all(fill.quality[m] <= limits[m] for m in MEASURES), name
+            assert is_within(fill.quality, limits), name
 
     def stored(self):
         return sum(tank.liters for tank in self.tanks.values())
@@ -115,6 +120,7 @@ class Mill:
             bath, fill = self.baths[target], self.fills[target]
             assert now == minute(bath["start"]), line
             fill.add(liters, quality)
+            self.pours[target].append((quality, fill.quality))
             if fill.liters == bath["liters"]:
                 fill.quality = self.rounding(fill.quality)
                 self.shown[target] = {m: number(notes.pop(0)) for m in MEASURES}
@@ -163,6 +169,12 @@ def replay(source, report):
 
     for name, fill in mill.fills.items():
         assert mill.shown[name] == {m: shortened(fill.quality[m]) for m in MEASURES}, name
+
+    # A bath is within its limits after every line, unless it blends waters that are each beyond them.
+    for name, pours in mill.pours.items():
+        limits = limits_of(mill.baths[name], mill.fresh)
+        if sum(not is_within(water, limits) for water, _ in pours) < 2:
+            assert all(is_within(held, limits) for _, held in pours), f"{name} is beyond its limits partway"
 
     demand = sum(bath["liters"] for bath in day["baths"])
     totals = [mill.drained, demand - sum(mill.released.values()), mill.stored()]
