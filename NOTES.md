@@ -5,6 +5,9 @@
   salt that goes into a bath comes out again, so fixed figures would let a chain of baths hide it.
   The program takes the safer reading: the figures are for a run on fresh water, and any extra color
   or salt in the fill is added to them.
+- **Are the towels in a bath while it fills?** Its limits are taken to apply to the complete fill. They
+  also hold after each line, except in a bath that blends two or more tanks that are each beyond them,
+  such as salty clear water with tinted sweet water. Ruling those blends out would save less water.
 - **May a tank start the day with water?** The spec's balance has no term for it. The program allows
   it, and counts it beside the fresh water. With empty tanks, the balance is exactly the spec's.
 - **How much is heat worth?** The spec only says that it's favored. Here a liter that spares 40 °C
@@ -27,7 +30,7 @@
 ## Other rules
 - All reuse goes through a tank. Any bath can reach any tank, and a transfer takes no time.
 - Within one minute, baths are emptied before others are filled, so that water can be used at once.
-- A bath gets its fresh water first. Its limits apply to the complete fill, and not partway through.
+- A bath gets its fresh water first, then tanks that are within its limits, and then the others.
 - Used water is at least as hot as stated, and a bath never cools it by more than it does on fresh. So
   one that's heated to 80 °C and leaves at 75 is taken to leave at 85 if it's filled at 90.
 - Where fresh water is hotter than `heat_to`, the default `max_temp` is the fresh water's temperature.

@@ -100,6 +100,8 @@ mixture, the heating, the percentages, the balance and the tanks' leftovers, the
   small, odd ones, with `max_temp` and tanks that start with water. Each odd day is run again from its
   own printed leftovers.
 - That a bath gets its fresh water first, and that within a minute, emptying comes before filling.
+- That a bath is within its limits while it fills too, unless it blends two or more tanks that are each
+  beyond them.
 - That the planner's plans always pass the audit, so that a valid day gets its instructions.
 - How good the plans are. Tiny days are compared with an exhaustive search, and the ordinary days have
   floors on the water and the heat that they save. So does a day of 1,661 baths, in

@@ -61,7 +61,8 @@ pub fn Router.usual_choices(self) -> List<List<Choice>> {
 
 pub fn Router.opening_tanks(self) -> List<Water> { @day.tanks.map(tank => tank.holds) }
 
-// Fresh water goes in first, so that reused water is diluted as it arrives.
+// Fresh water goes in first, and then any other that the bath could take neat, so that the rest is
+// diluted as it arrives.
 fn Router.fill(
   edit self,
   event: Event,
@@ -87,8 +88,9 @@ fn Router.fill(
     emit(Transfer { at, source: :fresh, target: :bath(b), liters: bath.liters - reused })
   }
 
+  @offers.retain(draw => draw.drawn > 0)
+  @offers.sort_by(draw => not draw.quality.is_within(bath.limits))
   for draw in @offers {
-    if draw.drawn == 0 { continue }
     tanks[draw.tank].liters -= draw.drawn
     emit(Transfer { at, source: :tank(draw.tank), target: :bath(b), liters: draw.drawn })
   }

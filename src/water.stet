@@ -11,6 +11,10 @@ pub type Level = Int where 0 <= it <= max_level
 
 pub data Quality { color: Level = 0, salt: Level = 0, temp: Level = 0 }
 
+pub fn Quality.is_within(self, limits: Quality) -> Bool {
+  @color <= limits.color and @salt <= limits.salt and @temp <= limits.temp
+}
+
 pub data Water { liters: Liters = 0, quality: Quality = Quality {} }
 
 // Liters times a level.
