@@ -70,6 +70,13 @@ test "water waits through a long day for the only bath that can use it" {
   expect liters_saved(day) == 1000
 }
 
+test "an early rinse is saved as well as a late one, if the tank has room for both" {
+  var day = day_of([2000], [bath(0, 1000, leaves: quality(2))])
+  for _ in 0..each(40..44) { day.baths.push(bath(5, 1000)) }
+  day.baths.append([bath(10, 1000, leaves: quality(2)), bath(20, 2000, limits(2))])
+  expect liters_saved(day) == 2000
+}
+
 fn fill_temps(day: Day) -> List<Int> {
   planned(day).runs.map(run => run.fill.quality().temp / 1000)
 }
