@@ -10,13 +10,13 @@ day's schedule, and it prints timed instructions for the operators, and what the
 TRANSFERS, IN ORDER
 Time   Liters  From              To                Tank after  Color    Salt    °C
 06:00   3,000  fresh water       White hot wash                    1     400    25
-06:25   2,000  White hot wash    Tank B                 2,000
+06:25   2,000  White hot wash    Tank A                 2,000
 06:30   3,000  fresh water       White last rinse                  1     400    25
-06:45   2,950  White last rinse  Tank A                 2,950
+06:45   1,000  White last rinse  Tank A                 3,000
+06:45   1,950  White last rinse  Tank B                 1,950
 07:00     800  fresh water       Sky blue dye
-07:00   1,600  Tank A            Sky blue dye           1,350      3   453.3  29.6
-07:30   1,000  Tank A            Navy scour               350
-07:30   2,000  Tank B            Navy scour                 0   54.6  1293.3  60.6
+07:00   1,600  Tank B            Sky blue dye             350      3   453.3  29.6
+07:30   3,000  Tank A            Navy scour                 0   54.6  1293.3  60.6
 08:20   2,000  Navy scour        drain
 08:40   2,350  Sky blue dye      drain
 
@@ -27,7 +27,7 @@ Heating (kWh)            460.5           323.0  137.5  29.9%
 
 WATER BALANCE (L)
 6,800 fresh = 4,350 drained + 2,100 carried off + 350 still stored
-Tank A is left with 350 L: color 4, salt 480, 32 °C
+Tank B is left with 350 L: color 4, salt 480, 32 °C
 ```
 
 Carry out the lines in order. "Tank after" is the level of the tank that a line uses, and the last
@@ -103,6 +103,6 @@ mixture, the heating, the percentages, the balance and the tanks' leftovers, the
 - That a bath is within its limits while it fills too, unless it blends two or more tanks that are each
   beyond them.
 - That the planner's plans always pass the audit, so that a valid day gets its instructions.
-- How good the plans are. Tiny days are compared with an exhaustive search, and the ordinary days have
-  floors on the water and the heat that they save. So does a day of 1,661 baths, in
-  slow/large_day.sh, which is run by hand.
+- How good the plans are. Tiny days are compared with an exhaustive search, and days with long waits
+  (test/long_waits.py) with their known best. The ordinary days have floors on the water and the heat
+  that they save. So does a day of 1,661 baths, in slow/large_day.sh, which is run by hand.

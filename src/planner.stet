@@ -113,6 +113,29 @@ fn Search.anneal(edit self, window: Window, trials: Int, boldness: F64) {
   for offset, row in best_choices { @choices[window.first + offset] = row }
 }
 
+// A choice to drain a tank may find nothing to drain. It would still throw away whatever an earlier
+// bath went on to save there, so that saving it would look useless. This forgets such choices, for
+// the window's first event.
+fn Search.drop_idle_drains(edit self, window: Window) {
+  for tank, held in window.tanks {
+    edit choice = @choices[window.first][tank]
+    if choice.keeps >= held.liters { choice.keeps = max_liters }
+  }
+}
+
+// Random changes can miss a plain gain. This has the window's first event move all that it can, to
+// or from each tank in turn, and keeps what helps.
+fn Search.try_each_tank(edit self, window: Window) {
+  var best = @score(window)
+  for tank in 0..window.tanks.size {
+    before = @choices[window.first][tank]
+    if before.moves == max_liters { continue }
+    @choices[window.first][tank].moves = max_liters
+    score = @score(window)
+    if score > best + least_gain { best = score } else { @choices[window.first][tank] = before }
+  }
+}
+
 // Climbs from one amount to a better one, by steps that shrink to a single liter. `set` puts an
 // amount into the first event's choice for the tank.
 fn Search.tune(
@@ -196,8 +219,11 @@ pub fn plan(day: Day, effort: Int = 10) -> List<Transfer> {
       search.slide(sweep.width, sweep.horizon, (edit state, window) => {
         state.anneal(window, sweep.trials * effort, sweep.boldness)
       })
+
+      search.slide(1, 1, (edit state, window) => state.drop_idle_drains(window))
     }
 
+    search.slide(1, far_horizon, (edit state, window) => state.try_each_tank(window))
     for _ in 0..2 {
       search.slide(1, far_horizon, (edit state, window) => state.settle(window))
     }

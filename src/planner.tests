@@ -77,29 +77,6 @@ test "an early rinse is saved as well as a late one, if the tank has room for bo
   expect liters_saved(day) == 2000
 }
 
-// Whether the plan saves all that it can, on a day whose clean rinses are far apart, and whose last
-// bath could use them all.
-fn saves_every_rinse(seed: Int) -> Bool {
-  var rng = random.new(seed), rinsed = 0
-  capacities = List.filled_by(1 + rng.below(3), _ => Liters(1000 + 1000 * rng.below(6)))
-  var day = day_of(capacities, [bath(20, 20_000, limits(2))])
-  for lot in 0..2 + rng.below(4) {
-    liters = 1000 + 1000 * rng.below(3)
-    rinsed += liters
-    day.baths.push(bath(2 * lot, liters, leaves: quality(2)))
-    for _ in 0..rng.below(50) { day.baths.push(bath(2 * lot + 1, 1000)) }
-  }
-
-  saved = day.baths.sum(one => Int(one.liters)) - audit(day, plan(day)).fresh_in
-  saved == min(rinsed, capacities.sum(capacity => Int(capacity)))
-}
-
-// The search is random, and falls short on about one such day in a hundred.
-test "clean rinses are saved for the evening, as far as the tanks have room" {
-  set_time_limit(120s)
-  expect List.filled_by(40, seed => seed).count(seed => not saves_every_rinse(seed)) <= 2
-}
-
 fn fill_temps(day: Day) -> List<Int> {
   planned(day).runs.map(run => run.fill.quality().temp / 1000)
 }
