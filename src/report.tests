@@ -41,6 +41,23 @@ test "a plan with reuse is printed in full" {
     """
 }
 
+test "names in Urdu stay in their own columns" {
+  var day = day_of([100], [bath(6, 100, leaves: quality(1))])
+  day.tanks[0].name = "ٹینک"
+  day.baths[0].name = "دھلائی"
+  transfers = [
+    Transfer { at: 360, source: :fresh, target: :bath(0), liters: 100 },
+    Transfer { at: 420, source: :bath(0), target: :tank(0), liters: 100 },
+  ]
+
+  // This shows where the invisible left-to-right marks are.
+  lines = report(audit(day, transfers)).replace("\u{200e}", "|").lines().map(line => "{line}")
+  expect lines[1] == "Time   Liters  From         To      Tank after  Color  Salt  °C"
+  expect lines[2] == "06:00     100  fresh water  |دھلائی|                  0     0  20"
+  expect lines[3] == "07:00     100  |دھلائی|       |ٹینک|           100"
+  expect lines.last() == "|ٹینک| is left with 100 L: color 1, salt 0, 20 °C"
+}
+
 test "a day with no baths has no percentages" {
   expect report(audit(day_of([], []), []))
     .contains("Fresh water (L)              0               0      0  -\n")
