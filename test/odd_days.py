@@ -13,9 +13,12 @@ import sys
 sys.dont_write_bytecode = True
 import replay
 
+# Ways to write a place's kind and number, with Urdu, Arabic digits or Hebrew at either end.
+NAMES = ["{0} {1}", "{0} {1}", "دھلائی {0} {1}", "{1} {0} ٹینک", "رنگ {0} ({1}) نیلا", "{0} {1} ٢", "מיכל {0} {1}"]
+
 
 def odd_day(rng):
-    """Has tied times, unsorted baths, limits with no room, and figures at the ends of their ranges."""
+    """Has tied times, unsorted baths, limits with no room, extreme figures and right-to-left names."""
     most_liters = rng.choice([3, 100, 5000, 10**9])
     most_level = rng.choice([0.004, 20, 5000, 10**6])
 
@@ -46,6 +49,9 @@ def odd_day(rng):
             baths[-1]["heat_to"] = between(0, 100)
         if rng.random() < 0.5:
             baths[-1]["max_temp"] = between(fresh["temp"], 60)
+
+    for place in tanks + baths:
+        place["name"] = rng.choice(NAMES).format(*place["name"].split())
 
     return {"fresh": fresh, "tanks": tanks, "baths": baths}
 

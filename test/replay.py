@@ -8,10 +8,12 @@ import json
 import math
 import re
 import sys
+import unicodedata
 from fractions import Fraction
 
 MEASURES = ("color", "salt", "temp")
 KWH_PER_LITER_DEGREE = Fraction(4186, 3_600_000)
+LEFT_TO_RIGHT_MARK = "\u200e"
 
 
 def minute(text):
@@ -83,7 +85,7 @@ class Mill:
         return sum(tank.liters for tank in self.tanks.values())
 
     def carry_out(self, line):
-        time, amount, source, target, *notes = re.split(r" {2,}", line)
+        time, amount, source, target, *notes = re.split(r" {2,}", line.replace(LEFT_TO_RIGHT_MARK, ""))
         now, liters = minute(time), number(amount)
 
         # Within one minute, baths are emptied before others are filled.
@@ -146,10 +148,21 @@ def check_saving(row, usual, planned):
     return number(share)
 
 
+def check_directions(line, names):
+    """A display may turn around anything between two left-to-right characters, if right-to-left ones
+    are among it, and the whole line if those come first. That must never be more than a name."""
+    kinds = "".join({"L": "L", "R": "R", "AL": "R", "AN": "R"}.get(unicodedata.bidirectional(c), " ") for c in line)
+    assert not kinds.lstrip().startswith("R"), f"this line would be shown backward: {line}"
+    for stretch in re.finditer("[^L]+", kinds):
+        if "R" in stretch[0]:
+            turned = line[stretch.start():stretch.end()].strip()
+            assert any(turned in name for name in names), f"these columns would be shown backward: {turned}"
+
+
 def leftovers(report):
     """Returns each tank's `holds` for tomorrow's file, by its name."""
     holds = {}
-    for line in report.split("\n\n")[2].splitlines()[2:]:
+    for line in report.replace(LEFT_TO_RIGHT_MARK, "").split("\n\n")[2].splitlines()[2:]:
         name, *figures = re.fullmatch(r"(.+) is left with (\S+) L: color (\S+), salt (\S+), (\S+) °C", line).groups()
         assert name not in holds, line
         holds[name] = dict(zip(("liters", *MEASURES), map(number, figures)))
@@ -159,6 +172,10 @@ def leftovers(report):
 def replay(source, report):
     """Checks all that's printed, and returns the percentages of fresh water and of heating saved."""
     day = json.loads(source, parse_float=Fraction)
+    names = [place["name"] for place in day["tanks"] + day["baths"]]
+    for line in report.splitlines():
+        check_directions(line, names)
+
     instructions, savings, balance = (part.splitlines() for part in report.split("\n\n"))
     exact, mill = (Mill(day, instructions[2:], rounding) for rounding in (unrounded, rounded_up))
 
