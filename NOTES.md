@@ -46,4 +46,6 @@
 - Color, salt and temperature are rounded up to a thousandth each time that water is added to a tank,
   and when a bath is full. Heating is worked out from that temperature, at 4,186 J for each liter and
   degree. Reusing water that's colder than fresh can make the heating saved negative.
+- A name with right-to-left text, such as Urdu, is printed between invisible left-to-right marks, so that
+  it stays in its column. A name in the day's file can't have such marks of its own.
 - A bath's mixture is shown to one decimal place above 10, rounded down. Leftovers are shown in full.

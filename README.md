@@ -97,8 +97,8 @@ mixture, the heating, the percentages, the balance and the tanks' leftovers, the
 - Reading the file, with its defaults and refusals.
 - Writing those numbers as text, and laying out the page. A separate script (test/replay.py) carries out
   whole printed days, and checks every figure to its last digit. It gets three ordinary days and 150
-  small, odd ones, with `max_temp` and tanks that start with water. Each odd day is run again from its
-  own printed leftovers.
+  small, odd ones, with `max_temp`, names in Urdu and tanks that start with water. Each odd day is run
+  again from its own printed leftovers.
 - That a bath gets its fresh water first, and that within a minute, emptying comes before filling.
 - That a bath is within its limits while it fills too, unless it blends two or more tanks that are each
   beyond them.

@@ -16,7 +16,9 @@ type Leftover = Reading where 0 <= it <= 2_000_000
 
 type Celsius = Reading where 0 <= it <= 100
 type Volume = Int where 1 <= it <= max_liters
-type Name = Text where is_name(it), "must be one line of text, and not blank"
+
+type Name = Text
+  where is_name(it), "must be one line of text, not blank, and with no direction marks"
 
 const boiling: Celsius = 100
 

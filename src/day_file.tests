@@ -59,14 +59,15 @@ test "a bath has to tolerate fresh water" {
 test "names can't be confused" {
   expect refusal("Scour", "a") == `the name "a" is already in use`
   expect refusal("Scour", "Drain") == `the name "Drain" is already in use`
-  expect refusal("Scour", each(" ", `a\nb`, `a\u001b`))
-    == `"baths[0].name": must be one line of text, and not blank`
+  expect refusal("Scour", each(" ", `a\nb`, `a\u001b`, `\u200ea`))
+    == `"baths[0].name": must be one line of text, not blank, and with no direction marks`
 }
 
 test "names that would be printed alike can't be used" {
   expect refusal("Scour", each("fresh  water", `fresh\u00a0water`, `drain\u200b`, `\u00adA`))
     .ends_with("is already in use")
-  expect refusal("Scour", `\u200b`) == `"baths[0].name": must be one line of text, and not blank`
+  expect refusal("Scour", `\u200b`)
+    == `"baths[0].name": must be one line of text, not blank, and with no direction marks`
   expect refusal("Scour", each("freshwater", "A 1", `رنگ\u200cکاری`)) == "accepted"
 }
 

@@ -1,7 +1,7 @@
 // Writes the operators' instructions and the day's savings, from an audited mill.
 
-import unicode
 import ./day { Day, clock_text }
+import ./layout
 import ./mill { Gauges, Mill, Place, Transfer, are_baths_filled, outflow, reused }
 import ./savings { Saving }
 import ./water { Level }
@@ -92,7 +92,7 @@ fn instruction_rows(mill: Mill) -> List<List<Text>> {
 fn instructions(mill: Mill) -> Text {
   heading: List<Text> = ["Time", "Liters", "From", "To", "Tank after", "Color", "Salt", "°C"]
   rows = [heading] + instruction_rows(mill)
-  unicode.format_table(rows, [:left, :right, :left, :left, :right, :right, :right, :right])
+  layout.columns(rows, [:left, :right, :left, :left, :right, :right, :right, :right])
 }
 
 fn share_text(saving: Saving) -> Text {
@@ -141,7 +141,7 @@ fn savings_table(mill: Mill) -> Text {
 
   heading: List<Text> = ["", "Without reuse", "With this plan", "Saved"]
   rows = [heading, water_row(mill), heating_row(mill)]
-  unicode.format_table(rows, [:left, :right, :right, :right, :right])
+  layout.columns(rows, [:left, :right, :right, :right, :right])
 }
 
 fn balance(mill: Mill) -> Text {
@@ -157,7 +157,8 @@ fn leftovers(mill: Mill) -> Text {
   var lines = ""
   for t, held in mill.tanks {
     if held.liters == 0 { continue }
-    lines.add("{mill.day.tanks[t].name} is left with {held.liters.with_commas()} L: ")
+    name = layout.isolated(mill.day.tanks[t].name)
+    lines.add("{name} is left with {held.liters.with_commas()} L: ")
     lines.add("color {exact_text(held.quality.color)}, salt {exact_text(held.quality.salt)}, ")
     lines.add("{exact_text(held.quality.temp)} °C\n")
   }
