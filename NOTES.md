@@ -29,6 +29,7 @@
 
 ## Other rules
 - All reuse goes through a tank. Any bath can reach any tank, and a transfer takes no time.
+- An emptied tank is taken to be clean, whatever it last held.
 - Within one minute, baths are emptied before others are filled, so that water can be used at once.
 - A bath gets its fresh water first, then tanks that are within its limits, and then the others.
 - Used water is at least as hot as stated, and a bath never cools it by more than it does on fresh. So
@@ -39,7 +40,7 @@
   kind and number of spaces between words, and can't be "fresh water" or "drain".
 - Times go up to 47:59, liters to a billion, color and salt to a million, and temperatures from 0 to
   100. A tank may start with color and salt up to two million, the most that a day can leave in it.
-- A transfer has to be worth 1% of the median bath's liters, so dribbles of water aren't reused.
+- A transfer counts against a plan as 1% of the median bath's liters, so one of a few liters is rare.
 - Nothing is saved for tomorrow on purpose, and storing a liter costs 5% of what reusing it gains. A
   little may be left in a tank, where that spares a transfer or dilutes what's there.
 - The planner looks at most 1,000 fillings and emptyings ahead for a use for water.

@@ -33,6 +33,7 @@ Tank B is left with 350 L: color 4, salt 480, 32 °C
 Carry out the lines in order. "Tank after" is the level of the tank that a line uses, and the last
 three columns are what a bath holds once it's full. The exit code is 1 for a mistake in the day's
 file, 2 for a wrong command or a file that can't be read, and 3 if the output couldn't be written.
+A closed pipe, as after `| head`, ends it quietly with 141.
 
 ## The day's file
 It's JSON, as in [examples/morning.json](examples/morning.json). `-` reads it from standard input.

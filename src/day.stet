@@ -39,7 +39,7 @@ pub fn Bath.used_quality(self, received: Quality, fresh: Quality) -> Quality {
   claim received.temp - result.temp
     <= max(max(fresh.temp, @heat_to else 0) - @leaves.quality.temp, 0)
 
-  // No heat is made up, for a later bath to count as saved.
+  // No heat is made up beyond the stated temperature, for a later bath to count as saved.
   claim result.temp <= @leaves.quality.temp or result.temp <= received.temp
 
   usual = @leaves.quality
