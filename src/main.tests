@@ -7,6 +7,15 @@ const one_bath = """
               "leaves": \{"liters": 800, "color": 2, "salt": 350, "temp": 25}}]}
   """
 
+const every_field = """
+  \{"fresh": \{"color": 0, "salt": 300, "temp": 25},
+   "tanks": [\{"name": "ٹینک", "capacity": 900,
+              "holds": \{"liters": 600, "color": 1.5, "salt": 400, "temp": 75}}],
+   "baths": [\{"name": "Wash", "start": "06:00", "end": "06:20", "liters": 1000,
+              "max_color": 5, "max_salt": 500, "heat_to": 60, "max_temp": 50,
+              "leaves": \{"liters": 800, "color": 2, "salt": 350, "temp": 55}}]}
+  """
+
 fn with_tool(scene: fn()) {
   files: [(Str, [u8])] = [("day.json", one_bath)]
   scenarios.run(main, autostart: false, files: files, scene)
@@ -19,6 +28,15 @@ test "a day is read from a file or from standard input" with scenarios {
     expect result.stdout.contains("\n06:20     800  Rinse        drain\n")
     expect result.stdout.ends_with("1,000 fresh = 800 drained + 200 carried off + 0 still stored\n")
     expect run_command("-", input: one_bath) == result
+  })
+}
+
+// A thorough run damages this input, to look for a file that crashes the planner.
+test "a day that has every field is planned" with scenarios {
+  with_tool(() => {
+    expect run_command("-", input: every_field).stdout.contains(
+      "500 fresh + 600 stored at the start = 800 drained + 200 carried off + 100 still stored\n"
+    )
   })
 }
 
