@@ -1,43 +1,52 @@
 # Notes
 
 ## Open questions
-- **Does reuse change the water that a bath leaves?** The spec gives that water as a fixed fact. But
-  salt that goes into a bath comes out again, so fixed figures would let a chain of baths hide it.
-  The program takes the safer reading: the figures are for a run on fresh water, and any extra color
-  or salt in the fill is added to them.
-- **Are the towels in a bath while it fills?** Its limits are taken to apply to the complete fill. They
-  also hold after each line, except in a bath that blends two or more tanks that are each beyond them,
-  such as salty clear water with tinted sweet water. Ruling those blends out would save less water.
-- **May a tank start the day with water?** The spec's balance has no term for it. The program allows
-  it, and counts it beside the fresh water. With empty tanks, the balance is exactly the spec's.
-- **How much is heat worth?** The spec only says that it's favored. Here a liter that spares 40 °C
-  of heating counts as 1.4 liters saved.
-- **How hot does a bath leave water that came in warmer or colder than fresh?** One run on fresh water
-  can't say. Take a rinse that hot towels warm from 25 °C to 60. Filled at 60, it's taken to leave at 60,
-  but may really reach 80, and take a later bath past its `max_temp`. Filled at 5, it's still taken to
-  leave at 60, which overstates the heat saved. Adding the fill's extra heat, as with salt, would keep
-  every `max_temp`, but would report heat as saved that isn't there.
+- **Whose turn is it at a tank?** The ticket lets a transfer wait its turn, but doesn't say who goes
+  first. Here it's first come, first served: a bath asks for a tank once its own previous line has
+  ended, and ties go by the order of starts and ends. A tank is never kept idle for a bath, so a bath
+  can't wait at an idle tank for water that's still to come. Allowing that would save a little more.
 
 ## Rules that must always hold
 1. Fresh water in, with any that the tanks began with, equals water drained, carried off or still
    stored, to the liter.
 2. No bath receives a mixture beyond any of its limits.
-3. Water is never used before it is released.
+3. Water is never used before it is released, or drawn before it has finished arriving.
 4. No tank overflows, or gives water that it doesn't hold.
-5. The schedule is fixed: every bath gets all its water at its start, and is emptied at its end.
+5. The schedule is fixed: every bath gets all its water between its start and `fill_minutes` later,
+   and is emptied between its end and `empty_minutes` later. Without machines, both are 0.
 6. The savings that are reported are those of the instructions that are printed.
+7. The plan can be carried out as timed: water only goes along pipes that exist, no faster than its
+   tank's `flow`, and no tank or machine is in two transfers at once.
+8. A sheet has exactly the whole plan's lines for its machine or tank.
 
 ## Other rules
-- All reuse goes through a tank. Any bath can reach any tank, and a transfer takes no time.
+- All reuse goes through a tank.
+- A bath's `leaves` are for a run on fresh water. Any extra color or salt in its fill is added to them.
+- A tank may start the day with water, which the balance counts beside the fresh water.
+- A liter that spares 40 °C of heating counts as 1.4 liters saved.
 - An emptied tank is taken to be clean, whatever it last held.
-- Within one minute, baths are emptied before others are filled, so that water can be used at once.
-- A bath gets its fresh water first, then tanks that are within its limits, and then the others.
+- Lines are in order of Time, and within a minute, in the order of the starts and ends that they serve.
+  Ends come before starts of the same minute, so that water can be used at once.
+- A bath gets its fresh water first, then tanks that are within its limits, and then the others. Each
+  tank is judged by what it holds when it's drawn, so one that's refilled meanwhile may be drawn twice.
+- A bath's limits also hold after each line of its fill, unless it blends two or more tanks that are
+  each beyond them, such as salty clear water with tinted sweet water.
+- An emptying saves first, in the order of the file's tanks, and drains last.
+- A bath's transfer begins as soon as the bath's previous line has ended and its tank is free.
+- A tank is only drained to make way for a save, and that line serves the same end. It's timed to
+  finish just as the save can begin, which may be well before the first bath of the day.
 - Used water is at least as hot as stated, and a bath never cools it by more than it does on fresh. So
-  one that's heated to 80 °C and leaves at 75 is taken to leave at 85 if it's filled at 90.
+  one that's heated to 80 °C and leaves at 75 is taken to leave at 85 if it's filled at 90. A
+  rinse that towels warm from 25 °C to 60 is taken to leave at 60, whether it's filled at 5 or at 60.
 - Where fresh water is hotter than `heat_to`, the default `max_temp` is the fresh water's temperature.
 - A day is refused if fresh water is beyond a bath's limits, if a bath leaves more than it takes, or
   if it has a field that isn't known. Names are compared without case, invisible characters or the
   kind and number of spaces between words, and can't be "fresh water" or "drain".
+- A day with machines is refused if a bath's machine is missing or unknown, if a list of tanks has an
+  unknown or repeated one, if a bath is shorter than `fill_minutes` or its `empty_minutes` run past
+  47:59, or if it starts before its machine's previous bath's end plus `empty_minutes`. A day without
+  machines is refused if it has a `flow` or a `machine`. `"machines": []` counts as having them.
+- A mistake in the day's file is reported before a wrong name after `--sheet`.
 - Times go up to 47:59, liters to a billion, color and salt to a million, and temperatures from 0 to
   100. A tank may start with color and salt up to two million, the most that a day can leave in it.
 - A transfer counts against a plan as 1% of the median bath's liters, so one of a few liters is rare.
