@@ -54,7 +54,13 @@ It's JSON, as in [examples/morning.json](examples/morning.json). `-` reads it fr
 Liters are whole, temperatures are in °C, and other figures may have three decimal places. Color and
 salt can be in any units that mix in proportion, such as Pt-Co and mg/L. **Plans go right up to the
 limits, so put your margin of safety in them.** Tanks are taken to be well stirred and to keep their
-heat, so the heating saved is a best case.
+heat, so the heating saved is a best case. Two more things need a margin:
+
+- **Limits apply to the complete fill.** A bath that blends two or more tanks can be beyond them while
+  it's filling, which matters if the towels are already in it.
+- **A rinse that's filled warm may leave hotter than planned.** One that hot towels warm from 25 °C to
+  60 is taken to leave at 60 even if it's filled at 60. It may really reach 80, and take a later bath
+  past its `max_temp`.
 
 ## How it plans
 A search chooses what goes into each tank and when to drain one, and a small linear program finds each
