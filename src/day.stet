@@ -1,16 +1,24 @@
-// The day's fixed facts: the fresh water, the tanks and the schedule of baths.
+// The day's fixed facts: the fresh water, the tanks, the machines and the schedule of baths.
 
 import ./water { Level, Quality, Water, Liters }
 
 // Minutes from the midnight that begins the day. A night shift runs on past 24:00.
-pub type Minute = Int where 0 <= it < 48 * 60
+pub type Minute = Int where 0 <= it <= last_minute
+
+pub const last_minute = 48 * 60 - 1
 
 pub data Tank { name: Text, capacity: Liters, holds: Water = Water {} }
   where holds.liters <= capacity
 
-// A bath is filled at its start and emptied at its end. The towels carry off what it doesn't leave.
+pub type Minutes = Int where it >= 0
+
+pub data Machine { name: Text, fill_minutes: Minutes, empty_minutes: Minutes }
+
+// A bath is filled from its start and emptied from its end, in the minutes that its machine allows.
+// The towels carry off what it doesn't leave.
 pub data Bath {
   name: Text,
+  machine: Size? = none,  // its position in the Day
   start: Minute,
   end: Minute,
   liters: Liters,
@@ -19,7 +27,18 @@ pub data Bath {
   leaves: Water,  // as measured when it runs on fresh water
 } where start < end and liters > 0 and leaves.liters <= liters
 
-pub data Day { fresh: Quality, tanks: List<Tank>, baths: List<Bath> }
+// In a day without machines, every bath reaches every tank, and water moves in no time.
+pub data Day {
+  fresh: Quality,
+  tanks: List<Tank>,
+  machines: List<Machine>? = none,
+  baths: List<Bath>,
+}
+
+pub fn Day.machine_of(self, bath: Bath) -> read Machine? {
+  machines = try @machines
+  machines.get(try bath.machine)
+}
 
 // Returns the quality of the water that this bath leaves, if it's filled with `received`.
 pub fn Bath.used_quality(self, received: Quality, fresh: Quality) -> Quality {

@@ -2,7 +2,7 @@
 
 import json { Json }
 import unicode
-import ./day { Bath, Day, Minute, Tank, clock_text }
+import ./day { Bath, Day, Machine, Minute, Minutes, Tank, clock_text, last_minute }
 import ./water { Liters, Quality, Water, max_liters }
 
 pub data BadDay { message: Text }
@@ -22,14 +22,22 @@ type Name = Text
 
 const boiling: Celsius = 100
 
-data DayEntry is Json { fresh: FreshEntry, tanks: List<TankEntry>, baths: List<BathEntry> }
+data DayEntry is Json {
+  fresh: FreshEntry,
+  tanks: List<TankEntry>,
+  machines: List<MachineEntry>?,
+  baths: List<BathEntry>,
+}
+
 data FreshEntry { color: Concentration, salt: Concentration, temp: Celsius }
 data WaterEntry { liters: Liters, color: Concentration, salt: Concentration, temp: Celsius }
 data HeldEntry { liters: Liters, color: Leftover, salt: Leftover, temp: Celsius }
 data TankEntry { name: Name, capacity: Volume, holds: HeldEntry? }
+data MachineEntry { name: Name, fill_minutes: Minutes, empty_minutes: Minutes }
 
 data BathEntry {
   name: Name,
+  machine: Text?,
   start: Text,
   end: Text,
   liters: Volume,
@@ -49,6 +57,11 @@ fn printed_key(name: Str) -> Text {
   }
 
   unicode.name_key(unicode.words(visible).join(" "))
+}
+
+fn find_name(names: [Text], name: Str) -> Size? {
+  key = printed_key(name)
+  names.find_where(other => printed_key(other) == key)
 }
 
 fn is_name(text: Str) -> Bool {
@@ -84,8 +97,27 @@ fn TankEntry.tank(self) -> Tank {
   Tank { name: @name, capacity: @capacity, holds }
 }
 
-fn BathEntry.fault(self, problem: Str) -> BadDay {
-  BadDay { message: "bath \"{@name}\": {problem}" }
+fn MachineEntry.machine(self) -> Machine {
+  Machine { name: @name, fill_minutes: @fill_minutes, empty_minutes: @empty_minutes }
+}
+
+fn bath_fault(name: Str, problem: Str) -> BadDay {
+  BadDay { message: "bath \"{name}\": {problem}" }
+}
+
+fn BathEntry.fault(self, problem: Str) -> BadDay { bath_fault(@name, problem) }
+
+fn BathEntry.find_machine(self, machines: List<Machine>?) -> Size? {
+  match (@machine, machines) {
+    (none, none) => none
+    (none, some(_)) => fail @fault("it must name its machine")
+    (some(_), none) => fail @fault("it names a machine, but the day has no machines")
+    (some(name), some(known)) => {
+      index = find_name(known.map(machine => machine.name), name)
+        else fail @fault("there's no machine named \"{name}\"")
+      index
+    }
+  }
 }
 
 // Unless it's told otherwise, a heated bath doesn't start hotter than it's meant to get.
@@ -95,7 +127,7 @@ fn BathEntry.temp_limit(self, fresh: FreshEntry) -> Celsius {
   if target > fresh.temp { target } else { fresh.temp }
 }
 
-fn BathEntry.bath(self, fresh: FreshEntry) -> Bath {
+fn BathEntry.bath(self, fresh: FreshEntry, machines: List<Machine>?) -> Bath {
   start = parse_minute(@start) else fail @fault("start must be a time from 00:00 to 47:59")
   end = parse_minute(@end) else fail @fault("end must be a time from 00:00 to 47:59")
   if end <= start {
@@ -113,6 +145,7 @@ fn BathEntry.bath(self, fresh: FreshEntry) -> Bath {
 
   Bath {
     name: @name,
+    machine: @find_machine(machines),
     start,
     end,
     liters: @liters,
@@ -125,21 +158,50 @@ fn BathEntry.bath(self, fresh: FreshEntry) -> Bath {
 // Instructions only give names, so no two places may share one.
 fn check_names(day: Day) {
   var taken = Set.of([printed_key("fresh water"), printed_key("drain")])
-  for name in day.tanks.map(tank => tank.name) + day.baths.map(bath => bath.name) {
+  machine_names = (day.machines else []).map(machine => machine.name)
+  for name in day.tanks.map(tank => tank.name) + machine_names + day.baths.map(bath => bath.name) {
     if not taken.add(printed_key(name)) {
       fail BadDay { message: "the name \"{name}\" is already in use" }
     }
   }
 }
 
+// A machine needs time to fill and empty each bath, and holds only one at a time.
+fn check_schedule(day: Day) {
+  baths = day.baths.sorted_by(bath => (bath.machine else 0, bath.start))
+  for index, bath in baths {
+    machine = day.machine_of(bath) else continue
+    if bath.end - bath.start < machine.fill_minutes {
+      fail bath_fault(bath.name, "it's shorter than the fill_minutes of \"{machine.name}\"")
+    }
+
+    if machine.empty_minutes > last_minute - bath.end {
+      fail bath_fault(bath.name, "the empty_minutes of \"{machine.name}\" run past 47:59")
+    }
+
+    emptied = bath.end + machine.empty_minutes
+    if baths.get(index + 1) is some(next)
+        and next.machine == bath.machine
+        and next.start < emptied {
+      fail bath_fault(
+        next.name,
+        "it starts before {clock_text(emptied)}, when \"{machine.name}\" has emptied \"{bath.name}\"",
+      )
+    }
+  }
+}
+
 pub fn parse(source: [u8]) -> Day {
   entry = json.decode_strict<DayEntry>(source) catch e { fail BadDay { message: "{e}" } }
+  machines = entry.machines.map(entries => entries.map(machine => machine.machine()))
   day = Day {
     fresh: quality_of(entry.fresh.color, entry.fresh.salt, entry.fresh.temp),
     tanks: entry.tanks.map(tank => tank.tank()),
-    baths: entry.baths.map(bath => bath.bath(entry.fresh)),
+    machines,
+    baths: entry.baths.map(bath => bath.bath(entry.fresh, machines)),
   }
 
   check_names(day)
+  check_schedule(day)
   day
 }

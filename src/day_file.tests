@@ -84,3 +84,66 @@ test "a tank may start with anything that yesterday could leave in it" {
   expect refusal("400", "2000000.001").contains("tanks[0].holds.salt")
   expect refusal("2000", "1000000.001").contains("baths[0].leaves.salt")
 }
+
+// The rinse starts just as the scour has been emptied, and is just long enough to be filled.
+const with_machines = """
+  \{"fresh": \{"color": 1, "salt": 300, "temp": 25},
+   "tanks": [\{"name": "Tank A", "capacity": 500}, \{"name": "Tank B", "capacity": 600}],
+   "machines": [\{"name": "Jet 1", "fill_minutes": 10, "empty_minutes": 5},
+                \{"name": "Jet 2", "fill_minutes": 0, "empty_minutes": 59}],
+   "baths": [
+    \{"name": "Rinse", "machine": "Jet 1", "start": "06:35", "end": "06:45", "liters": 9,
+     "max_color": 9, "max_salt": 900, "leaves": \{"liters": 9, "color": 4, "salt": 400, "temp": 25}},
+    \{"name": "Dye", "machine": "Jet 2", "start": "06:10", "end": "47:00", "liters": 9,
+     "max_color": 9, "max_salt": 900, "leaves": \{"liters": 9, "color": 4, "salt": 400, "temp": 25}},
+    \{"name": "Scour", "machine": " JET  1", "start": "06:00", "end": "06:30", "liters": 9,
+     "max_color": 9, "max_salt": 900, "leaves": \{"liters": 9, "color": 4, "salt": 400, "temp": 25}}]}
+  """
+
+fn machine_refusal(part: Str, replacement: Str) -> Text {
+  _ = parse(with_machines.replace(part, replacement)) catch e { return e.message }
+  "accepted"
+}
+
+test "machines are read, and a bath's is matched as names are compared" {
+  day = parse(with_machines)
+  expect day.baths.map(bath => bath.machine) == [0, 1, 0]
+  expect (day.machines else []).map(it => (it.name, it.fill_minutes, it.empty_minutes))
+    == [("Jet 1", 10, 5), ("Jet 2", 0, 59)]
+}
+
+test "a bath names a machine if the day has them, and only then" {
+  expect machine_refusal(`"machine": "Jet 2",`, "") == `bath "Dye": it must name its machine`
+  name = each("Jet 3", "Tank A", "")
+  expect machine_refusal(`"machine": "Jet 2"`, "\"machine\": \"{name}\"")
+    == "bath \"Dye\": there's no machine named \"{name}\""
+  expect refusal(`"baths"`, `"machines": [], "baths"`) == `bath "Scour": it must name its machine`
+  expect refusal(`"start"`, `"machine": "Jet 1", "start"`)
+    == `bath "Scour": it names a machine, but the day has no machines`
+}
+
+test "a machine's name is its own" {
+  expect machine_refusal("Jet 2", each("jet 1", "tank a", "rinse", "Drain", "fresh water"))
+    .ends_with("is already in use")
+  expect machine_refusal("Jet 2", " ").starts_with(`"machines[1].name": must be one line`)
+}
+
+test "a machine's minutes are whole, and 0 or more" {
+  expect machine_refusal("59", each("-1", "1.5")).contains("machines[1].empty_minutes")
+  expect machine_refusal(`"fill_minutes": 0,`, each("", `"fill_minutes": -1,`))
+    .contains("fill_minutes")
+}
+
+test "a machine has time to fill and empty each bath" {
+  expect machine_refusal("06:45", "06:44")
+    == `bath "Rinse": it's shorter than the fill_minutes of "Jet 1"`
+  expect machine_refusal("59", each("60", "9223372036854775807"))
+    == `bath "Dye": the empty_minutes of "Jet 2" run past 47:59`
+}
+
+test "a machine holds one bath at a time" {
+  expect machine_refusal("06:35", each("06:34", "06:01"))
+    == `bath "Rinse": it starts before 06:35, when "Jet 1" has emptied "Scour"`
+  expect machine_refusal("06:35", each("06:00", "05:00"))
+    == `bath "Scour": it starts before 06:50, when "Jet 1" has emptied "Rinse"`
+}
