@@ -12,7 +12,14 @@ pub data Tank { name: Text, capacity: Liters, holds: Water = Water {} }
 
 pub type Minutes = Int where it >= 0
 
-pub data Machine { name: Text, fill_minutes: Minutes, empty_minutes: Minutes }
+// Tanks are numbered by their positions in the Day.
+pub data Machine {
+  name: Text,
+  fill_minutes: Minutes,
+  empty_minutes: Minutes,
+  draws_from: List<Size>,
+  saves_to: List<Size>,
+}
 
 // A bath is filled from its start and emptied from its end, in the minutes that its machine allows.
 // The towels carry off what it doesn't leave.
@@ -38,6 +45,16 @@ pub data Day {
 pub fn Day.machine_of(self, bath: Bath) -> read Machine? {
   machines = try @machines
   machines.get(try bath.machine)
+}
+
+pub fn Day.can_draw(self, bath: Bath, tank: Size) -> Bool {
+  machine = @machine_of(bath) else return true
+  machine.draws_from.has(tank)
+}
+
+pub fn Day.can_save(self, bath: Bath, tank: Size) -> Bool {
+  machine = @machine_of(bath) else return true
+  machine.saves_to.has(tank)
 }
 
 // Returns the quality of the water that this bath leaves, if it's filled with `received`.

@@ -33,7 +33,14 @@ data FreshEntry { color: Concentration, salt: Concentration, temp: Celsius }
 data WaterEntry { liters: Liters, color: Concentration, salt: Concentration, temp: Celsius }
 data HeldEntry { liters: Liters, color: Leftover, salt: Leftover, temp: Celsius }
 data TankEntry { name: Name, capacity: Volume, holds: HeldEntry? }
-data MachineEntry { name: Name, fill_minutes: Minutes, empty_minutes: Minutes }
+
+data MachineEntry {
+  name: Name,
+  fill_minutes: Minutes,
+  empty_minutes: Minutes,
+  draws_from: List<Text>?,
+  saves_to: List<Text>?,
+}
 
 data BathEntry {
   name: Name,
@@ -97,8 +104,32 @@ fn TankEntry.tank(self) -> Tank {
   Tank { name: @name, capacity: @capacity, holds }
 }
 
-fn MachineEntry.machine(self) -> Machine {
-  Machine { name: @name, fill_minutes: @fill_minutes, empty_minutes: @empty_minutes }
+fn MachineEntry.fault(self, problem: Str) -> BadDay {
+  BadDay { message: "machine \"{@name}\": {problem}" }
+}
+
+// Returns the tanks in one of the machine's lists. A missing list means every tank.
+fn MachineEntry.pipes(self, field: Str, list: List<Text>?, tanks: [Tank]) -> List<Size> {
+  names = list else return List.filled_by(tanks.size, tank => tank)
+  known = tanks.map(tank => tank.name)
+  var pipes = List<Size>()
+  for name in names {
+    tank = find_name(known, name) else fail @fault("{field} has \"{name}\", which isn't a tank")
+    if pipes.has(tank) { fail @fault("{field} has \"{name}\" twice") }
+    pipes.push(tank)
+  }
+
+  pipes
+}
+
+fn MachineEntry.machine(self, tanks: [Tank]) -> Machine {
+  Machine {
+    name: @name,
+    fill_minutes: @fill_minutes,
+    empty_minutes: @empty_minutes,
+    draws_from: @pipes("draws_from", @draws_from, tanks),
+    saves_to: @pipes("saves_to", @saves_to, tanks),
+  }
 }
 
 fn bath_fault(name: Str, problem: Str) -> BadDay {
@@ -193,10 +224,11 @@ fn check_schedule(day: Day) {
 
 pub fn parse(source: [u8]) -> Day {
   entry = json.decode_strict<DayEntry>(source) catch e { fail BadDay { message: "{e}" } }
-  machines = entry.machines.map(entries => entries.map(machine => machine.machine()))
+  tanks = entry.tanks.map(tank => tank.tank())
+  machines = entry.machines.map(entries => entries.map(machine => machine.machine(tanks)))
   day = Day {
     fresh: quality_of(entry.fresh.color, entry.fresh.salt, entry.fresh.temp),
-    tanks: entry.tanks.map(tank => tank.tank()),
+    tanks,
     machines,
     baths: entry.baths.map(bath => bath.bath(entry.fresh, machines)),
   }

@@ -90,7 +90,8 @@ const with_machines = """
   \{"fresh": \{"color": 1, "salt": 300, "temp": 25},
    "tanks": [\{"name": "Tank A", "capacity": 500}, \{"name": "Tank B", "capacity": 600}],
    "machines": [\{"name": "Jet 1", "fill_minutes": 10, "empty_minutes": 5},
-                \{"name": "Jet 2", "fill_minutes": 0, "empty_minutes": 59}],
+                \{"name": "Jet 2", "fill_minutes": 0, "empty_minutes": 59,
+                 "draws_from": ["tank  b"], "saves_to": []}],
    "baths": [
     \{"name": "Rinse", "machine": "Jet 1", "start": "06:35", "end": "06:45", "liters": 9,
      "max_color": 9, "max_salt": 900, "leaves": \{"liters": 9, "color": 4, "salt": 400, "temp": 25}},
@@ -146,4 +147,17 @@ test "a machine holds one bath at a time" {
     == `bath "Rinse": it starts before 06:35, when "Jet 1" has emptied "Scour"`
   expect machine_refusal("06:35", each("06:00", "05:00"))
     == `bath "Scour": it starts before 06:50, when "Jet 1" has emptied "Rinse"`
+}
+
+test "a missing list of tanks means all of them, and an empty one none" {
+  machines = parse(with_machines).machines else []
+  expect machines[0].draws_from == [0, 1] and machines[0].saves_to == [0, 1]
+  expect machines[1].draws_from == [1] and machines[1].saves_to == []
+}
+
+test "a list has only tanks, and each just once" {
+  expect machine_refusal("tank  b", "Jet 1")
+    == `machine "Jet 2": draws_from has "Jet 1", which isn't a tank`
+  expect machine_refusal("[]", `["Tank A", "Tank B", "TANK A"]`)
+    == `machine "Jet 2": saves_to has "TANK A" twice`
 }

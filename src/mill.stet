@@ -2,7 +2,7 @@
 // printed that hasn't been through here, so the planner doesn't have to be trusted.
 
 import ./contents { Measure, amount_in, delivered, is_fill_of, reading, strength }
-import ./day { Day, Minute }
+import ./day { Day, Machine, Minute }
 import ./unrounded { exactly_delivered, is_at_most }
 import ./water { Liters, Mixture, Quality, Water, is_mix_of }
 
@@ -47,14 +47,23 @@ pub spec fn level(day: Day, log: [Transfer], tank: Size) -> Int {
 }
 
 // All reuse goes through a tank: a bath is filled with fresh water or from a tank, a tank only from
-// a bath, and only used or stored water is drained.
+// a bath, and only used or stored water is drained. A machine only reaches the tanks in its lists.
 pub spec fn is_piped(day: Day, transfer: Transfer) -> Bool {
   is_in_mill(day, transfer.source) and is_in_mill(day, transfer.target) and match transfer.target {
-    :bath(_) => transfer.source is :fresh | :tank(_)
-    :tank(_) => transfer.source is :bath(_)
+    :bath(b) => transfer.source is :fresh
+      or transfer.source is :tank(t)
+        and (if machine_at(day, b) is some(machine) { machine.draws_from.has(t) })
+    :tank(t) => transfer.source is :bath(b)
+      and (if machine_at(day, b) is some(machine) { machine.saves_to.has(t) })
     :drain => transfer.source is :bath(_) | :tank(_)
     :fresh => false
   }
+}
+
+// The machine that bath `b` runs on.
+pub spec fn machine_at(day: Day, b: Size) -> Machine? {
+  (bath, machines) = (try day.baths.get(b), try day.machines)
+  machines.get(try bath.machine)
 }
 
 pub spec fn is_in_mill(day: Day, place: Place) -> Bool {
@@ -169,7 +178,8 @@ fn Mill.new(day: Day) -> Mill {
 fn Mill.has_pipe(self, source: Place, target: Place) -> Bool {
   match (source, target) {
     (:fresh, :bath(b)) | (:bath(b), :drain) => b < @runs.size
-    (:tank(t), :bath(b)) | (:bath(b), :tank(t)) => t < @tanks.size and b < @runs.size
+    (:tank(t), :bath(b)) => t < @tanks.size and b < @runs.size and @day.can_draw(@day.baths[b], t)
+    (:bath(b), :tank(t)) => t < @tanks.size and b < @runs.size and @day.can_save(@day.baths[b], t)
     (:tank(t), :drain) => t < @tanks.size
     else => false
   }

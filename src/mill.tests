@@ -1,4 +1,4 @@
-import ./samples { bath, day_of, limits, quality }
+import ./samples { bath, day_of, edit_machine, limits, on_machines, quality }
 
 // A rinse from 6:00 to 7:00 leaves 90 of its 100 liters, for a scour from 8:00 to 9:00.
 fn two_baths(scour_limits: Quality = limits(5, 50, 40)) -> Day {
@@ -110,4 +110,19 @@ test "one tank isn't poured into another" {
   var day = day_of([10, 10], [])
   day.tanks[0].holds.liters = 5
   expect audit(day, [pour(6, :tank(0), :tank(1), 5)]) fails :no_such_pipe
+}
+
+test "a machine only reaches the tanks that it's piped to, each way" {
+  var day = on_machines(two_baths())
+  edit_machine(edit day, 0, rinser => rinser.draws_from.clear())
+  edit_machine(edit day, 1, scourer => scourer.saves_to.clear())
+  expect audit(day, good_plan()).fresh_in == 150
+
+  if each(true, false) {
+    edit_machine(edit day, 0, rinser => rinser.saves_to.clear())
+  } else {
+    edit_machine(edit day, 1, scourer => scourer.draws_from.clear())
+  }
+
+  expect audit(day, good_plan()) fails :no_such_pipe
 }

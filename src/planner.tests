@@ -1,6 +1,8 @@
 import ./day { Bath }
 import ./mill { Mill, audit }
-import ./samples { bath, day_of, limits, quality, random_day }
+import ./samples {
+  bath, day_of, edit_machine, limits, on_machines, quality, random_day, random_day_with_machines,
+}
 
 fn planned(day: Day) -> Mill { audit(day, plan(day, effort: 2)) }
 
@@ -169,4 +171,16 @@ test "on tiny days it saves as much as trying everything does" {
 test "every plan passes the audit" (seed: Int) {
   day = random_day(seed, 6)
   _ = audit(day, plan(day, effort: 1))
+}
+
+test "every plan for a day with machines passes the audit" (seed: Int) {
+  day = random_day_with_machines(seed, 6)
+  _ = audit(day, plan(day, effort: 1))
+}
+
+test "water is saved in the tank that a later bath is piped to" {
+  baths = [bath(6, 1000, leaves: quality(2)), bath(8, 1000, limits(5))]
+  var day = on_machines(day_of([1000, 600], baths))
+  edit_machine(edit day, 1, machine => machine.draws_from = [1])
+  expect liters_saved(day) == 600 and planned(day).stored() == 0
 }

@@ -75,7 +75,7 @@ fn Router.fill(
   @offers.clear()
   for tank, held in tanks {
     liters = min(held.liters, row[tank].moves)
-    if liters == 0 { continue }
+    if liters == 0 or not @day.can_draw(bath, tank) { continue }
     quality = held.quality
     @offers.push(Offer { tank, liters, quality, worth: worth(quality, bath, @day.fresh) })
   }
@@ -107,7 +107,7 @@ fn Router.empty(self, event: Event, row: [Choice], edit tanks: [Water], emit: fn
   for t, edit held in tanks {
     kept = min(held.liters, row[t].keeps)
     liters = min(min(left, row[t].moves), @day.tanks[t].capacity - kept)
-    if liters == 0 { continue }
+    if liters == 0 or not @day.can_save(bath, t) { continue }
 
     if kept < held.liters {
       emit(Transfer { at, source: :tank(t), target: :drain, liters: held.liters - kept })

@@ -1,6 +1,6 @@
 import random
 import ./mill { audit }
-import ./samples { bath, day_of, limits, quality, random_day }
+import ./samples { bath, day_of, limits, quality, random_day, random_day_with_machines }
 
 test "a save stops at the brim, after draining the tank as far as it's told" {
   day = day_of(
@@ -54,8 +54,7 @@ test "a score weighs water, heat, storing and transfers as the notes say" {
   expect (router.run(choices, 0, 6, edit tanks, _ => {}) - expected).abs() < 1e-6
 }
 
-test "any choices at all pass the audit" (seed: Int) {
-  day = random_day(seed, 20)
+fn random_plan(day: Day, seed: Int) -> List<Transfer> {
   var router = Router(day), rng = random.new(seed)
   var choices = router.usual_choices()
   for edit row in choices {
@@ -65,5 +64,11 @@ test "any choices at all pass the audit" (seed: Int) {
     }
   }
 
-  _ = audit(day, router.transfers(choices))
+  router.transfers(choices)
+}
+
+test "any choices at all pass the audit" (seed: Int) {
+  for day in [random_day(seed, 20), random_day_with_machines(seed, 20)] {
+    _ = audit(day, random_plan(day, seed))
+  }
 }

@@ -1,7 +1,7 @@
 // Short ways to write a day in a test. Levels are in whole units, and times in whole hours.
 
 import random
-import ./day { Bath, Day, Tank }
+import ./day { Bath, Day, Machine, Tank }
 import ./water { Liters, Quality, Water }
 
 pub fn quality(color: Int, salt: Int = 0, temp: Int = 20) -> Quality {
@@ -33,6 +33,26 @@ pub fn bath(
 pub fn day_of(capacities: [Liters], baths: [Bath]) -> Day {
   tanks = capacities.map(capacity => Tank { name: "tank of {capacity}", capacity })
   Day { fresh: quality(0), tanks, baths: copy baths }
+}
+
+// Gives each bath a machine of its own, which is piped to every tank.
+pub fn on_machines(take day: Day, fill_minutes: Int = 0, empty_minutes: Int = 0) -> Day {
+  every_tank: List<Size> = List.filled_by(day.tanks.size, tank => tank)
+  day.machines = List.filled_by(day.baths.size, b => Machine {
+    name: "jet {b}",
+    fill_minutes,
+    empty_minutes,
+    draws_from: every_tank,
+    saves_to: every_tank,
+  })
+
+  for b, edit one in day.baths { one.machine = b }
+  day
+}
+
+pub fn edit_machine(edit day: Day, index: Size, change: fn(edit Machine)) {
+  edit machines = day.machines else panic("the day has no machines")
+  change(edit machines[index])
 }
 
 fn random_quality(edit rng: random.Rng, most: Int) -> Quality {
@@ -74,5 +94,32 @@ pub fn random_day(seed: Int, most_baths: Int) -> Day {
     })
   }
 
+  day
+}
+
+// A random day whose baths are moved onto a few machines, with some of their pipes missing. Many
+// baths have no minute to spare, before or after them.
+pub fn random_day_with_machines(seed: Int, most_baths: Int) -> Day {
+  var day = random_day(seed, most_baths), rng = random.new(seed +% 1)
+  every_tank: List<Size> = List.filled_by(day.tanks.size, tank => tank)
+  machines = List.filled_by(1 + rng.below(5), m => Machine {
+    name: "jet {m}",
+    fill_minutes: rng.below(8),
+    empty_minutes: rng.below(8),
+    draws_from: every_tank.filter(_ => rng.chance(0.8)),
+    saves_to: every_tank.filter(_ => rng.chance(0.8)),
+  })
+
+  var free_at = List.filled(machines.size, 0)
+  for edit one in day.baths {
+    m = rng.below(machines.size)
+    start = free_at[m] + rng.below(3)
+    end = start + max(machines[m].fill_minutes + rng.below(3), 1)
+    one = Bath { ..one, machine: m, start, end }
+    free_at[m] = end + machines[m].empty_minutes
+  }
+
+  rng.shuffle(edit day.baths)
+  day.machines = machines
   day
 }
