@@ -1,16 +1,25 @@
 // The day's fixed facts: the fresh water, the tanks, the machines and the schedule of baths.
 
-import ./water { Level, Quality, Water, Liters }
+import ./water { Level, Quality, Water, Liters, max_liters }
 
 // Minutes from the midnight that begins the day. A night shift runs on past 24:00.
 pub type Minute = Int where 0 <= it <= last_minute
 
 pub const last_minute = 48 * 60 - 1
 
-pub data Tank { name: Text, capacity: Liters, holds: Water = Water {} }
+pub type Minutes = Int where it >= 0
+
+// Liters a minute.
+pub type Flow = Int where 1 <= it <= max_liters
+
+pub data Tank { name: Text, capacity: Liters, flow: Flow? = none, holds: Water = Water {} }
   where holds.liters <= capacity
 
-pub type Minutes = Int where it >= 0
+// Returns how long it takes to move water into or out of this tank.
+pub fn Tank.minutes_for(self, liters: Liters) -> Minutes {
+  flow = @flow else return 0
+  liters.ceil_div(flow)
+}
 
 // Tanks are numbered by their positions in the Day.
 pub data Machine {
@@ -42,9 +51,22 @@ pub data Day {
   baths: List<Bath>,
 }
 
+// Something that does one transfer at a time, by its position in the Day.
+pub type Equipment = tank(Size) | machine(Size)
+
 pub fn Day.machine_of(self, bath: Bath) -> read Machine? {
   machines = try @machines
   machines.get(try bath.machine)
+}
+
+pub fn Day.fill_deadline(self, bath: Bath) -> Int {
+  machine = @machine_of(bath) else return bath.start
+  bath.start + machine.fill_minutes
+}
+
+pub fn Day.empty_deadline(self, bath: Bath) -> Int {
+  machine = @machine_of(bath) else return bath.end
+  bath.end + machine.empty_minutes
 }
 
 pub fn Day.can_draw(self, bath: Bath, tank: Size) -> Bool {

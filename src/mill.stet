@@ -2,19 +2,39 @@
 // printed that hasn't been through here, so the planner doesn't have to be trusted.
 
 import ./contents { Measure, amount_in, delivered, is_fill_of, reading, strength }
-import ./day { Day, Machine, Minute }
+import ./day { Day, Machine, Minute, Minutes, last_minute }
+import ./timing { is_one_at_a_time, takes_its_time }
 import ./unrounded { exactly_delivered, is_at_most }
 import ./water { Liters, Mixture, Quality, Water, is_mix_of }
 
 // Tanks and baths are numbered by their positions in the Day.
 pub type Place = fresh | drain | tank(Size) | bath(Size)
 
-pub data Transfer { at: Minute, source: Place, target: Place, liters: Liters } where liters > 0
+pub data Transfer { at: Minute, minutes: Minutes = 0, source: Place, target: Place, liters: Liters }
+  where liters > 0 and minutes <= last_minute - at
+
+pub fn Transfer.until(self) -> Minute { @at + @minutes }
+
+pub fn Transfer.tank(self) -> Size? {
+  match (@source, @target) {
+    (:tank(t), _) | (_, :tank(t)) => t
+    else => none
+  }
+}
+
+pub fn Transfer.machine(self, day: Day) -> Size? {
+  match (@source, @target) {
+    (:bath(b), _) | (_, :bath(b)) => day.baths[b].machine
+    else => none
+  }
+}
 
 pub type Violation =
   | no_such_pipe
   | out_of_order
   | off_schedule
+  | wrong_duration
+  | still_busy
   | not_there
   | overflow
   | beyond_limits
@@ -74,10 +94,21 @@ pub spec fn is_in_mill(day: Day, place: Place) -> Bool {
   }
 }
 
-// A bath only takes water at its start, and only gives it up at its end.
+spec fn is_between(transfer: Transfer, first: Int, minutes: Int) -> Bool {
+  first <= transfer.at and transfer.at + transfer.minutes <= first + minutes
+}
+
+// A bath only takes water in its machine's `fill_minutes` after its start, and only gives it up in
+// the `empty_minutes` after its end.
 pub spec fn is_on_schedule(day: Day, transfer: Transfer) -> Bool {
-  (if transfer.target is :bath(b) { b < day.baths.size and transfer.at == day.baths[b].start })
-    and (if transfer.source is :bath(b) { b < day.baths.size and transfer.at == day.baths[b].end })
+  (if transfer.target is :bath(b) {
+    b < day.baths.size
+      and is_between(transfer, day.baths[b].start, machine_at(day, b)?.fill_minutes else 0)
+  })
+    and (if transfer.source is :bath(b) {
+      b < day.baths.size
+        and is_between(transfer, day.baths[b].end, machine_at(day, b)?.empty_minutes else 0)
+    })
 }
 
 pub spec fn is_tolerable(fill: Mixture, limits: Quality) -> Bool {
@@ -210,7 +241,10 @@ fn Mill.quality_moved(self, transfer: Transfer) -> Quality {
     }
     :bath(b) => {
       (bath, run) = (@day.baths[b], @runs[b])
-      if transfer.at != bath.end { fail Violation.off_schedule }
+      if transfer.at < bath.end or transfer.until() > @day.empty_deadline(bath) {
+        fail Violation.off_schedule
+      }
+
       if run.fill.liters != bath.liters { fail Violation.not_there }
       if run.released + transfer.liters > bath.leaves.liters { fail Violation.not_there }
 
@@ -268,7 +302,10 @@ fn Mill.apply(edit self, transfer: Transfer) {
     }
     :bath(b) => {
       bath = @day.baths[b]
-      if transfer.at != bath.start { fail Violation.off_schedule }
+      if transfer.at < bath.start or transfer.until() > @day.fill_deadline(bath) {
+        fail Violation.off_schedule
+      }
+
       if @runs[b].fill.liters + liters > bath.liters { fail Violation.overflow }
       fill = @runs[b].fill.plus(liters, quality)
       if fill.liters == bath.liters {
@@ -359,6 +396,25 @@ pub fn audit(day: Day, transfers: [Transfer]) -> Mill {
     }
   }
 
+  // The pumps can keep up, and no tank or machine is in two transfers at once.
+  claim if succeeds {
+    every transfer in transfers { takes_its_time(day, transfer) }
+  }
+
+  claim if succeeds { is_one_at_a_time(day, transfers) }
+
+  // The levels and mixtures count each earlier line whole. That's fair, since no water leaves a
+  // tank or a bath until all that those lines brought there has finished arriving.
+  claim if succeeds {
+    every later in 0..transfers.size {
+      every earlier in 0..later {
+        if transfers[earlier].target == transfers[later].source {
+          transfers[earlier].at + transfers[earlier].minutes <= transfers[later].at
+        }
+      }
+    }
+  }
+
   var mill = Mill(day)
   for at, transfer in transfers {
     invariant mill.day == day and mill.log == transfers[..at]
@@ -368,6 +424,8 @@ pub fn audit(day: Day, transfers: [Transfer]) -> Mill {
 
     mill.apply(transfer)
   }
+
+  timing.check(day, transfers)
 
   for b, bath in day.baths {
     run = mill.runs[b]

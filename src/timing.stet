@@ -1,0 +1,64 @@
+// The part of the audit that checks how long transfers take, and that they don't get in each
+// other's way.
+
+import ./day { Day, Equipment, Flow }
+import ./mill { Place, Transfer, Violation }
+
+// Whether a transfer keeps this tank or machine busy.
+pub spec fn occupies(day: Day, transfer: Transfer, equipment: Equipment) -> Bool {
+  match equipment {
+    :tank(t) => transfer.source == :tank(t) or transfer.target == :tank(t)
+    :machine(m) => [transfer.source, transfer.target].any(place => {
+      place is :bath(b) and day.baths.get(b) is some(bath) and bath.machine == m
+    })
+  }
+}
+
+spec fn flow_at(day: Day, place: Place) -> Flow? {
+  if place is :tank(t) and day.tanks.get(t) is some(tank) { tank.flow } else { none }
+}
+
+// It takes the fewest whole minutes in which its tank's pump can move its liters, or no time if
+// there's no flow to limit it.
+pub spec fn takes_its_time(day: Day, transfer: Transfer) -> Bool {
+  flow = flow_at(day, transfer.source) else flow_at(day, transfer.target) else {
+    return transfer.minutes == 0
+  }
+
+  (transfer.minutes - 1) * flow < transfer.liters <= transfer.minutes * flow
+}
+
+// Whether each transfer has ended before any later one begins at the same tank or machine.
+pub spec fn is_one_at_a_time(day: Day, log: [Transfer]) -> Bool {
+  every later in 0..log.size {
+    every earlier in 0..later {
+      every equipment: Equipment {
+        if occupies(day, log[earlier], equipment) and occupies(day, log[later], equipment) {
+          log[earlier].at + log[earlier].minutes <= log[later].at
+        }
+      }
+    }
+  }
+}
+
+fn reserve(edit free_at: Map<Equipment, Int>, equipment: Equipment, transfer: Transfer) {
+  if free_at.get(equipment) is some(free) and transfer.at < free { fail Violation.still_busy }
+  free_at[equipment] = transfer.until()
+}
+
+pub fn check(day: Day, transfers: [Transfer]) {
+  claim if succeeds {
+    every transfer in transfers { takes_its_time(day, transfer) }
+  }
+
+  claim if succeeds { is_one_at_a_time(day, transfers) }
+
+  var free_at = Map<Equipment, Int>()
+  for transfer in transfers {
+    minutes = transfer.tank().map(t => day.tanks[t].minutes_for(transfer.liters)) else 0
+    if transfer.minutes != minutes { fail Violation.wrong_duration }
+
+    if transfer.tank() is some(t) { reserve(edit free_at, :tank(t), transfer) }
+    if transfer.machine(day) is some(m) { reserve(edit free_at, :machine(m), transfer) }
+  }
+}
