@@ -1,9 +1,11 @@
 // Writes the operators' instructions and the day's savings, from an audited mill.
 
+import unicode
 import ./day { Day, clock_text }
 import ./layout
-import ./mill { Gauges, Mill, Place, Transfer, are_baths_filled, outflow, reused }
+import ./mill { Gauges, Mill, Place, Transfer, are_baths_filled, is_piped, outflow, reused }
 import ./savings { Saving }
+import ./timing { occupies }
 import ./water { Level }
 
 type Reading = Decimal(3)
@@ -35,27 +37,61 @@ spec fn names(cell: [u8], day: Day, place: Place) -> Bool {
   }
 }
 
-// Whether a line's cells give this transfer's time, liters and places, and the tank's level after
-// it.
-spec fn says(cells: [Text], day: Day, transfer: Transfer, gauges: Gauges) -> Bool {
-  cells.size >= 4
-    and cells[0].bytes
-      == zero_padded(transfer.at / 60, 2) + [':'] + zero_padded(transfer.at % 60, 2)
-    and cells[1].bytes == decimal_with_commas(transfer.liters)
-    and names(cells[2].bytes, day, transfer.source)
-    and names(cells[3].bytes, day, transfer.target)
+spec fn tells_time(cell: [u8], minute: Int) -> Bool {
+  cell == zero_padded(minute / 60, 2) + [':'] + zero_padded(minute % 60, 2)
+}
+
+// Whether a line's first cells give this transfer's time, and in a day with machines, its end and
+// its machine.
+spec fn says_when(cells: [Text], day: Day, transfer: Transfer) -> Bool {
+  machines = day.machines else return cells.size == 1 and tells_time(cells[0].bytes, transfer.at)
+  cells.size == 3
+    and tells_time(cells[0].bytes, transfer.at)
+    and (if transfer.minutes == 0 {
+      cells[1].is_empty()
+    } else {
+      tells_time(cells[1].bytes, transfer.at + transfer.minutes)
+    })
+    and (every m, machine in machines {
+      if occupies(day, transfer, :machine(m)) { cells[2].bytes == machine.name.bytes }
+    })
+    and (if transfer.source is :tank(_) and transfer.target is :drain { cells[2].is_empty() })
+}
+
+// Whether the rest give its liters and places, and the tank's level after it.
+spec fn says_what(cells: [Text], day: Day, transfer: Transfer, gauges: Gauges) -> Bool {
+  cells.size >= 3
+    and cells[0].bytes == decimal_with_commas(transfer.liters)
+    and names(cells[1].bytes, day, transfer.source)
+    and names(cells[2].bytes, day, transfer.target)
     and match gauges.tank_after {
-      some(liters) => cells.size > 4 and cells[4].bytes == decimal_with_commas(liters)
-      none => cells.size == 4 or cells[4].is_empty()
+      some(liters) => cells.size > 3 and cells[3].bytes == decimal_with_commas(liters)
+      none => cells.size == 3 or cells[3].is_empty()
     }
 }
 
+spec fn says(cells: [Text], day: Day, transfer: Transfer, gauges: Gauges) -> Bool {
+  split = if day.machines is none { 1 } else { 3 }
+  cells.size >= split
+    and says_when(cells[..split], day, transfer)
+    and says_what(cells[split..], day, transfer, gauges)
+}
+
+fn when_cells(day: Day, transfer: Transfer) -> List<Text> {
+  proved require is_piped(day, transfer)
+  claim says_when(result, day, transfer)
+
+  machines = day.machines else return [clock_text(transfer.at)]
+  until = if transfer.minutes == 0 { "" } else { clock_text(transfer.until()) }
+  machine = if transfer.machine(day) is some(m) { machines[m].name } else { "" }
+  [clock_text(transfer.at), until, machine]
+}
+
 // A line that uses a tank gives its new level, and one that completes a bath gives the mixture.
-fn instruction(day: Day, transfer: Transfer, gauges: Gauges) -> List<Text> {
-  claim says(result, day, transfer, gauges)
+fn what_cells(day: Day, transfer: Transfer, gauges: Gauges) -> List<Text> {
+  claim says_what(result, day, transfer, gauges)
 
   var cells: List<Text> = [
-    clock_text(transfer.at),
     transfer.liters.with_commas(),
     place_name(day, transfer.source),
     place_name(day, transfer.target),
@@ -74,6 +110,13 @@ fn instruction(day: Day, transfer: Transfer, gauges: Gauges) -> List<Text> {
   cells
 }
 
+fn instruction(day: Day, transfer: Transfer, gauges: Gauges) -> List<Text> {
+  proved require is_piped(day, transfer)
+  claim says(result, day, transfer, gauges)
+
+  when_cells(day, transfer) + what_cells(day, transfer, gauges)
+}
+
 fn instruction_rows(mill: Mill) -> List<List<Text>> {
   // No transfer is left out, added or moved.
   claim result.size == mill.log.size
@@ -89,10 +132,13 @@ fn instruction_rows(mill: Mill) -> List<List<Text>> {
   rows
 }
 
-fn instructions(mill: Mill) -> Text {
-  heading: List<Text> = ["Time", "Liters", "From", "To", "Tank after", "Color", "Salt", "°C"]
-  rows = [heading] + instruction_rows(mill)
-  layout.columns(rows, [:left, :right, :left, :left, :right, :right, :right, :right])
+fn instruction_table(day: Day, rows: List<List<Text>>) -> Text {
+  when: List<Text> = if day.machines is none { ["Time"] } else { ["Time", "Until", "Machine"] }
+  heading = when + ["Liters", "From", "To", "Tank after", "Color", "Salt", "°C"]
+  layout.columns(
+    [heading] + rows,
+    when.map(_ => unicode.Align.left) + [:right, :left, :left, :right, :right, :right, :right],
+  )
 }
 
 fn share_text(saving: Saving) -> Text {
@@ -169,6 +215,7 @@ fn leftovers(mill: Mill) -> Text {
 pub fn report(mill: Mill) -> Text {
   proved require are_baths_filled(mill.day, mill.log)
 
-  "TRANSFERS, IN ORDER\n{instructions(mill)}\nSAVINGS\n{savings_table(mill)}\n"
+  instructions = instruction_table(mill.day, instruction_rows(mill))
+  "TRANSFERS, IN ORDER\n{instructions}\nSAVINGS\n{savings_table(mill)}\n"
     + "WATER BALANCE (L)\n{balance(mill)}{leftovers(mill)}"
 }

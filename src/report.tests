@@ -1,5 +1,5 @@
 import ./mill { audit }
-import ./samples { bath, day_of, limits, quality }
+import ./samples { bath, day_of, limits, on_machines, quality }
 import ./water { Water }
 
 test "a plan with reuse is printed in full" {
@@ -67,4 +67,42 @@ test "a loss is printed with its sign, unless it rounds to nothing" {
   expect kwh_text(-232_555) == "-23,255.5" and kwh_text(-1) == "-0.1"
   expect share_text(Saving { without_reuse: 1000, with_plan: 1001 }) == "-0.1%"
   expect share_text(Saving { without_reuse: 75_581, with_plan: 75_592 }) == "0.0%"
+}
+
+// The first machine's rinse is saved for the second's scour, once the tank has been drained.
+fn timed_mill() -> Mill {
+  baths = [bath(6, 2000, leaves: quality(10)), bath(7, 3000, limits(5))]
+  var day = on_machines(day_of([1500, 10], baths), 10, 5)
+  day.tanks[0].flow = 400
+  day.tanks[0].holds = Water { liters: 100, quality: quality(900) }
+  audit(day, [
+    Transfer { at: 360, source: :fresh, target: :bath(0), liters: 2000 },
+    Transfer { at: 419, minutes: 1, source: :tank(0), target: :drain, liters: 100 },
+    Transfer { at: 420, minutes: 4, source: :bath(0), target: :tank(0), liters: 1500 },
+    Transfer { at: 420, source: :fresh, target: :bath(1), liters: 1500 },
+    Transfer { at: 424, source: :bath(0), target: :drain, liters: 500 },
+    Transfer { at: 424, minutes: 4, source: :tank(0), target: :bath(1), liters: 1500 },
+    Transfer { at: 480, source: :bath(1), target: :drain, liters: 3000 },
+  ])
+}
+
+test "a day with machines has columns for when a transfer ends, and whose it is" {
+  expect report(timed_mill()).cut_text("\nSAVINGS").0 == """
+    TRANSFERS, IN ORDER
+    Time   Until  Machine  Liters  From          To            Tank after  Color  Salt  °C
+    06:00         jet 0     2,000  fresh water   bath at 6                     0     0  20
+    06:59  07:00              100  tank of 1500  drain                  0
+    07:00  07:04  jet 0     1,500  bath at 6     tank of 1500       1,500
+    07:00         jet 1     1,500  fresh water   bath at 7
+    07:04         jet 0       500  bath at 6     drain
+    07:04  07:08  jet 1     1,500  tank of 1500  bath at 7              0      5     0  20
+    08:00         jet 1     3,000  bath at 7     drain
+
+    """
+}
+
+test "so does one whose list of machines is empty" {
+  expect report(audit(on_machines(day_of([], [])), []))
+    .lines()[1]
+    .starts_with("Time  Until  Machine")
 }
