@@ -2,7 +2,7 @@
 
 import json { Json }
 import unicode
-import ./day { Bath, Day, Machine, Minute, Minutes, Tank, clock_text, last_minute }
+import ./day { Bath, Day, Equipment, Machine, Minute, Minutes, Tank, clock_text, last_minute }
 import ./water { Liters, Quality, Water, max_liters }
 
 pub data BadDay { message: Text }
@@ -69,6 +69,14 @@ fn printed_key(name: Str) -> Text {
 fn find_name(names: [Text], name: Str) -> Size? {
   key = printed_key(name)
   names.find_where(other => printed_key(other) == key)
+}
+
+fn machine_names(day: Day) -> List<Text> { (day.machines else []).map(machine => machine.name) }
+
+// Returns the tank or the machine that has this name.
+pub fn find_equipment(day: Day, name: Str) -> Equipment? {
+  if find_name(day.tanks.map(tank => tank.name), name) is some(t) { return :tank(t) }
+  :machine(try find_name(machine_names(day), name))
 }
 
 fn is_name(text: Str) -> Bool {
@@ -189,8 +197,8 @@ fn BathEntry.bath(self, fresh: FreshEntry, machines: List<Machine>?) -> Bath {
 // Instructions only give names, so no two places may share one.
 fn check_names(day: Day) {
   var taken = Set.of([printed_key("fresh water"), printed_key("drain")])
-  machine_names = (day.machines else []).map(machine => machine.name)
-  for name in day.tanks.map(tank => tank.name) + machine_names + day.baths.map(bath => bath.name) {
+  names = day.tanks.map(tank => tank.name) + machine_names(day) + day.baths.map(bath => bath.name)
+  for name in names {
     if not taken.add(printed_key(name)) {
       fail BadDay { message: "the name \"{name}\" is already in use" }
     }

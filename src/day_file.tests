@@ -161,3 +161,10 @@ test "a list has only tanks, and each just once" {
   expect machine_refusal("[]", `["Tank A", "Tank B", "TANK A"]`)
     == `machine "Jet 2": saves_to has "TANK A" twice`
 }
+
+test "a machine or a tank is found as names are compared" {
+  day = parse(with_machines)
+  expect find_equipment(day, each("Jet 2", "jet\u{a0} 2", "\u{200e}JET 2")) == :machine(1)
+  expect find_equipment(day, "tank b") == :tank(1)
+  expect find_equipment(day, each("Rinse", "Jet", "Jet2", "drain", "")) is none
+}

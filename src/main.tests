@@ -54,3 +54,29 @@ test "each mistake has its message and exit code, and prints no instructions" wi
     expect run_command("--help").stdout.contains("usage")
   })
 }
+
+test "a day without machines has tank sheets, with its usual columns" with scenarios {
+  with_tool(() => {
+    result = run_command("--sheet ٹینک -", input: every_field)
+    expect result.exit_code == 0 and result.stderr == ""
+    expect result.stdout.replace("\u{200e}", "|") == """
+      TRANSFERS FOR |ٹینک|, IN ORDER
+      Time   Liters  From  To    Tank after  Color  Salt  °C
+      06:00     500  |ٹینک|  Wash         100   0.75   350  50
+
+      """
+  })
+}
+
+test "a sheet is only for a machine or a tank" with scenarios {
+  with_tool(() => {
+    name = each("Rinse", "drain", "Jet")
+    expect run_command("--sheet {name} day.json") == CommandResult {
+      exit_code: 2,
+      stderr: "rinse: --sheet: the day has no machine or tank named {name}\n",
+    }
+
+    expect run_command("--sheet '' day.json").exit_code == 2
+    expect run_command("--sheet Jet -", input: "").exit_code == 1
+  })
+}

@@ -1,7 +1,7 @@
 // Writes the operators' instructions and the day's savings, from an audited mill.
 
 import unicode
-import ./day { Day, clock_text }
+import ./day { Day, Equipment, clock_text }
 import ./layout
 import ./mill { Gauges, Mill, Place, Transfer, are_baths_filled, is_piped, outflow, reused }
 import ./savings { Saving }
@@ -218,4 +218,42 @@ pub fn report(mill: Mill) -> Text {
   instructions = instruction_table(mill.day, instruction_rows(mill))
   "TRANSFERS, IN ORDER\n{instructions}\nSAVINGS\n{savings_table(mill)}\n"
     + "WATER BALANCE (L)\n{balance(mill)}{leftovers(mill)}"
+}
+
+fn is_for(day: Day, transfer: Transfer, equipment: Equipment) -> Bool {
+  proved require is_piped(day, transfer)
+  claim result == occupies(day, transfer, equipment)
+
+  match equipment {
+    :tank(t) => transfer.tank() == t
+    :machine(m) => transfer.machine(day) == m
+  }
+}
+
+// The positions of the transfers that keep this tank or machine busy, in order.
+spec fn lines_of(day: Day, log: [Transfer], equipment: Equipment) -> [Int] {
+  range_list(0, log.size).filter(i => occupies(day, log[i], equipment))
+}
+
+fn sheet_rows(mill: Mill, equipment: Equipment) -> List<List<Text>> {
+  // They're exactly the whole plan's rows for this tank or machine.
+  claim result == lines_of(mill.day, mill.log, equipment).map(i => instruction_rows(mill)[i])
+
+  var rows = List<List<Text>>()
+  for i, row in instruction_rows(mill) {
+    if is_for(mill.day, mill.log[i], equipment) { rows.push(row) }
+  }
+
+  rows
+}
+
+// Returns the instructions for one tank's or machine's operator.
+pub fn sheet(mill: Mill, equipment: Equipment) -> Text {
+  name = match equipment {
+    :tank(t) => mill.day.tanks[t].name
+    :machine(m) => (mill.day.machines else [])[m].name
+  }
+
+  instructions = instruction_table(mill.day, sheet_rows(mill, equipment))
+  "TRANSFERS FOR {layout.isolated(name)}, IN ORDER\n{instructions}"
 }

@@ -106,3 +106,33 @@ test "so does one whose list of machines is empty" {
     .lines()[1]
     .starts_with("Time  Until  Machine")
 }
+
+test "a machine's sheet has its own lines, in columns that are fitted to them" {
+  expect sheet(timed_mill(), :machine(0)) == """
+    TRANSFERS FOR jet 0, IN ORDER
+    Time   Until  Machine  Liters  From         To            Tank after  Color  Salt  °C
+    06:00         jet 0     2,000  fresh water  bath at 6                     0     0  20
+    07:00  07:04  jet 0     1,500  bath at 6    tank of 1500       1,500
+    07:04         jet 0       500  bath at 6    drain
+
+    """
+}
+
+test "a tank's sheet has all that goes in or out, and its draining" {
+  expect sheet(timed_mill(), :tank(0)) == """
+    TRANSFERS FOR tank of 1500, IN ORDER
+    Time   Until  Machine  Liters  From          To            Tank after  Color  Salt  °C
+    06:59  07:00              100  tank of 1500  drain                  0
+    07:00  07:04  jet 0     1,500  bath at 6     tank of 1500       1,500
+    07:04  07:08  jet 1     1,500  tank of 1500  bath at 7              0      5     0  20
+
+    """
+}
+
+test "a sheet with no lines still has its heading" {
+  expect sheet(timed_mill(), :tank(1)) == """
+    TRANSFERS FOR tank of 10, IN ORDER
+    Time  Until  Machine  Liters  From  To  Tank after  Color  Salt  °C
+
+    """
+}
