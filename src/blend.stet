@@ -18,11 +18,17 @@ fn costs(quality: Quality, fresh: Quality) -> [Int; limit_count] {
   [1, quality.color - fresh.color, quality.salt - fresh.salt, quality.temp - fresh.temp]
 }
 
-// How far a bath of fresh water is from each limit.
-fn allowances(bath: Bath, fresh: Quality) -> [Int; limit_count] {
-  var room = costs(bath.limits, fresh)
-  for edit amount in room { amount *= bath.liters }
-  room
+pub type Allowances = [Int; limit_count]
+
+// How far a bath would be from each limit, if fresh water made up what it has `drawn` from tanks.
+pub fn allowances(bath: Bath, drawn: Mixture, fresh: Quality) -> Allowances {
+  (liters, limits, fill) = (bath.liters, bath.limits, topped_up(drawn, bath, fresh))
+  [
+    liters - drawn.liters,
+    liters * limits.color - fill.color,
+    liters * limits.salt - fill.salt,
+    liters * limits.temp - fill.heat,
+  ]
 }
 
 // A simplex tableau. It has a column for each offer and then one of right-hand sides, and a row for
@@ -36,11 +42,11 @@ pub type Blender {
 
 pub fn Blender.new() -> Blender { Blender {} }
 
-fn Blender.set_up(edit self, offers: [Offer], bath: Bath, fresh: Quality) {
+fn Blender.set_up(edit self, offers: [Offer], room: Allowances, fresh: Quality) {
   (count, width, height) = (offers.size, offers.size + 1, limit_count + offers.size)
   @cells.clear()
   @cells.grow_by((height + 1) * width, 0.0)
-  for row, allowance in allowances(bath, fresh) { @cells[row * width + count] = F64(allowance) }
+  for row, allowance in room { @cells[row * width + count] = F64(allowance) }
 
   for column, offer in offers {
     for row, cost in costs(offer.quality, fresh) { @cells[row * width + column] = F64(cost) }
@@ -101,8 +107,8 @@ fn Blender.liters_of(self, index: Int, offered: Liters) -> Liters {
 }
 
 // Returns a limit that these draws break, and by how much, in exact arithmetic.
-fn broken_limit(draws: [Offer], bath: Bath, fresh: Quality) -> (Int, Int)? {
-  for limit, allowance in allowances(bath, fresh) {
+fn broken_limit(draws: [Offer], room: Allowances, fresh: Quality) -> (Int, Int)? {
+  for limit, allowance in room {
     used = draws.sum(draw => draw.drawn * costs(draw.quality, fresh)[limit])
     if used > allowance { return (limit, used - allowance) }
   }
@@ -112,9 +118,9 @@ fn broken_limit(draws: [Offer], bath: Bath, fresh: Quality) -> (Int, Int)? {
 
 // Rounding down a tank that was diluting another can break a limit, so this cuts the worst offender
 // until all hold. Two limits can push each other down for a long time, so the cuts keep growing.
-fn cut_to_fit(edit draws: [Offer], bath: Bath, fresh: Quality) {
+fn cut_to_fit(edit draws: [Offer], room: Allowances, fresh: Quality) {
   var rounds = 0
-  while broken_limit(draws, bath, fresh) is some((limit, excess)) {
+  while broken_limit(draws, room, fresh) is some((limit, excess)) {
     worst = draws.find_max_by(draw => (draw.drawn > 0, costs(draw.quality, fresh)[limit]))
       else panic("fresh water is within every bath's limits")
 
@@ -126,20 +132,26 @@ fn cut_to_fit(edit draws: [Offer], bath: Bath, fresh: Quality) {
 
 // Rounding can leave a bath a liter or two short of being filled from tanks alone. This makes that
 // up from a tank if it can, so that nobody is told to add one liter of fresh water.
-fn close_gap(edit draws: [Offer], bath: Bath, fresh: Quality) {
-  gap = bath.liters - draws.sum(draw => Int(draw.drawn))
+fn close_gap(edit draws: [Offer], room: Allowances, fresh: Quality) {
+  gap = room[0] - draws.sum(draw => Int(draw.drawn))
   if gap == 0 or gap > draws.size { return }
   for index in 0..draws.size {
     if draws[index].drawn == 0 or draws[index].drawn + gap > draws[index].liters { continue }
     draws[index].drawn += gap
-    if broken_limit(draws, bath, fresh) is none { return }
+    if broken_limit(draws, room, fresh) is none { return }
     draws[index].drawn -= gap
   }
 }
 
 // Sets how much the bath draws of each offer, leaving out draws of under `smallest` liters.
-pub fn Blender.choose(edit self, edit offers: [Offer], bath: Bath, fresh: Quality, smallest: Int) {
-  @set_up(offers, bath, fresh)
+pub fn Blender.choose(
+  edit self,
+  edit offers: [Offer],
+  room: Allowances,
+  fresh: Quality,
+  smallest: Int,
+) {
+  @set_up(offers, room, fresh)
 
   // Ties can make the simplex method circle. Every blend on its way is allowed, so it can just
   // stop.
@@ -153,13 +165,11 @@ pub fn Blender.choose(edit self, edit offers: [Offer], bath: Bath, fresh: Qualit
     offer.drawn = if liters < smallest { 0 } else { liters }
   }
 
-  cut_to_fit(edit offers, bath, fresh)
-  close_gap(edit offers, bath, fresh)
+  cut_to_fit(edit offers, room, fresh)
+  close_gap(edit offers, room, fresh)
 }
 
 // Returns what a bath holds once fresh water has made up the rest.
-pub fn topped_up(draws: [Offer], bath: Bath, fresh: Quality) -> Mixture {
-  var fill = Mixture {}
-  for draw in draws { fill = fill.plus(draw.drawn, draw.quality) }
-  fill.plus(bath.liters - fill.liters, fresh)
+pub fn topped_up(drawn: Mixture, bath: Bath, fresh: Quality) -> Mixture {
+  drawn.plus(bath.liters - drawn.liters, fresh)
 }

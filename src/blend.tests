@@ -9,10 +9,13 @@ fn drawn(
   target: Bath,
   fresh: Quality = quality(0),
   smallest: Int = 1,
+  earlier: Mixture = Mixture {},
 ) -> List<Int> {
   var draws = copy offers, blender = Blender()
-  blender.choose(edit draws, target, fresh, smallest)
-  expect topped_up(draws, target, fresh).is_within(target.limits)
+  blender.choose(edit draws, allowances(target, earlier, fresh), fresh, smallest)
+  var fill = earlier
+  for draw in draws { fill = fill.plus(draw.drawn, draw.quality) }
+  expect topped_up(fill, target, fresh).is_within(target.limits)
   draws.map(draw => Int(draw.drawn))
 }
 
@@ -23,6 +26,15 @@ test "one tank is drawn until it, the bath or a limit runs out" {
   expect drawn([offer(5000, quality(30))], target) == [333]
   expect drawn([offer(5000, quality(1, 400))], target) == [250]
   expect drawn([offer(5000, quality(1, 0, 60))], target) == [500]
+}
+
+test "water that a bath has already drawn uses up its liters and its limits" {
+  (target, earlier) =
+    (bath(6, 1000, limits(10, 100, 40)), Mixture {}.plus(400, quality(10, 200, 30)))
+  expect drawn([offer(5000, quality(1))], target, earlier: earlier) == [600]
+  expect drawn([offer(5000, quality(30))], target, earlier: earlier) == [200]
+  expect drawn([offer(5000, quality(1, 400))], target, earlier: earlier) == [50]
+  expect drawn([offer(5000, quality(1, 0, 60))], target, earlier: earlier) == [400]
 }
 
 test "salty clear water and tinted sweet water dilute each other" {

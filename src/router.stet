@@ -1,10 +1,10 @@
 // Turns the planner's choices into transfers, and scores them. Choices are only upper bounds, so
 // any choices at all give a plan that keeps the rules, and the search can change them freely.
 
-import ./blend { Blender, Offer, topped_up }
+import ./blend { Blender, Offer, allowances, topped_up }
 import ./day { Bath, Day, Event }
 import ./mill { Transfer }
-import ./water { Liters, Quality, Water, max_liters }
+import ./water { Liters, Mixture, Quality, Water, max_liters }
 
 // What one event may do with one tank.
 pub data Choice {
@@ -80,10 +80,13 @@ fn Router.fill(
     @offers.push(Offer { tank, liters, quality, worth: worth(quality, bath, @day.fresh) })
   }
 
-  @blender.choose(edit @offers, bath, @day.fresh, @typical_liters / 100)
-  @received[b] = topped_up(@offers, bath, @day.fresh).quality()
+  var drawn = Mixture {}
+  room = allowances(bath, drawn, @day.fresh)
+  @blender.choose(edit @offers, room, @day.fresh, @typical_liters / 100)
+  for draw in @offers { drawn = drawn.plus(draw.drawn, draw.quality) }
+  @received[b] = topped_up(drawn, bath, @day.fresh).quality()
 
-  reused = @offers.sum(draw => Int(draw.drawn))
+  reused = drawn.liters
   if reused < bath.liters {
     emit(Transfer { at, source: :fresh, target: :bath(b), liters: bath.liters - reused })
   }
