@@ -118,7 +118,7 @@ fn broken_limit(draws: [Offer], room: Allowances, fresh: Quality) -> (Int, Int)?
 
 // Rounding down a tank that was diluting another can break a limit, so this cuts the worst offender
 // until all hold. Two limits can push each other down for a long time, so the cuts keep growing.
-fn cut_to_fit(edit draws: [Offer], room: Allowances, fresh: Quality) {
+pub fn cut_to_fit(edit draws: [Offer], room: Allowances, fresh: Quality) {
   var rounds = 0
   while broken_limit(draws, room, fresh) is some((limit, excess)) {
     worst = draws.find_max_by(draw => (draw.drawn > 0, costs(draw.quality, fresh)[limit]))

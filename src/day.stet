@@ -21,6 +21,13 @@ pub fn Tank.minutes_for(self, liters: Liters) -> Minutes {
   liters.ceil_div(flow)
 }
 
+// Returns the most that can be moved between two minutes.
+pub fn Tank.liters_between(self, from: Int, until: Int) -> Int {
+  if until < from { return 0 }
+  flow = @flow else return max_liters
+  flow * (until - from)
+}
+
 // Tanks are numbered by their positions in the Day.
 pub data Machine {
   name: Text,

@@ -2,7 +2,7 @@
 
 import json { Json }
 import unicode
-import ./day { Bath, Day, Equipment, Machine, Minute, Minutes, Tank, clock_text, last_minute }
+import ./day { Bath, Day, Equipment, Flow, Machine, Minute, Minutes, Tank, clock_text, last_minute }
 import ./water { Liters, Quality, Water, max_liters }
 
 pub data BadDay { message: Text }
@@ -32,7 +32,7 @@ data DayEntry is Json {
 data FreshEntry { color: Concentration, salt: Concentration, temp: Celsius }
 data WaterEntry { liters: Liters, color: Concentration, salt: Concentration, temp: Celsius }
 data HeldEntry { liters: Liters, color: Leftover, salt: Leftover, temp: Celsius }
-data TankEntry { name: Name, capacity: Volume, holds: HeldEntry? }
+data TankEntry { name: Name, capacity: Volume, flow: Flow?, holds: HeldEntry? }
 
 data MachineEntry {
   name: Name,
@@ -103,13 +103,17 @@ fn parse_minute(text: Str) -> Minute? {
   if minute < 60 { Minute.of(hour * 60 + minute) } else { none }
 }
 
-fn TankEntry.tank(self) -> Tank {
+fn TankEntry.tank(self, has_machines: Bool) -> Tank {
+  if @flow is not none and not has_machines {
+    fail BadDay { message: "tank \"{@name}\": it has a flow, but the day has no machines" }
+  }
+
   holds = @holds.map(entry => entry.water()) else Water {}
   if holds.liters > @capacity {
     fail BadDay { message: "tank \"{@name}\": it holds more than its capacity" }
   }
 
-  Tank { name: @name, capacity: @capacity, holds }
+  Tank { name: @name, capacity: @capacity, flow: @flow, holds }
 }
 
 fn MachineEntry.fault(self, problem: Str) -> BadDay {
@@ -232,7 +236,7 @@ fn check_schedule(day: Day) {
 
 pub fn parse(source: [u8]) -> Day {
   entry = json.decode_strict<DayEntry>(source) catch e { fail BadDay { message: "{e}" } }
-  tanks = entry.tanks.map(tank => tank.tank())
+  tanks = entry.tanks.map(tank => tank.tank(entry.machines is not none))
   machines = entry.machines.map(entries => entries.map(machine => machine.machine(tanks)))
   day = Day {
     fresh: quality_of(entry.fresh.color, entry.fresh.salt, entry.fresh.temp),

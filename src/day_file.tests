@@ -88,7 +88,8 @@ test "a tank may start with anything that yesterday could leave in it" {
 // The rinse starts just as the scour has been emptied, and is just long enough to be filled.
 const with_machines = """
   \{"fresh": \{"color": 1, "salt": 300, "temp": 25},
-   "tanks": [\{"name": "Tank A", "capacity": 500}, \{"name": "Tank B", "capacity": 600}],
+   "tanks": [\{"name": "Tank A", "capacity": 500},
+             \{"name": "Tank B", "capacity": 600, "flow": 77}],
    "machines": [\{"name": "Jet 1", "fill_minutes": 10, "empty_minutes": 5},
                 \{"name": "Jet 2", "fill_minutes": 0, "empty_minutes": 59,
                  "draws_from": ["tank  b"], "saves_to": []}],
@@ -167,4 +168,12 @@ test "a machine or a tank is found as names are compared" {
   expect find_equipment(day, each("Jet 2", "jet\u{a0} 2", "\u{200e}JET 2")) == :machine(1)
   expect find_equipment(day, "tank b") == :tank(1)
   expect find_equipment(day, each("Rinse", "Jet", "Jet2", "drain", "")) is none
+}
+
+test "a flow is 1 to a billion, and only for a day with machines" {
+  expect parse(with_machines).tanks.map(tank => tank.flow) == [none, 77]
+  expect machine_refusal("77", each("1", "1000000000")) == "accepted"
+  expect machine_refusal("77", each("0", "7.5", "1000000001")).contains("tanks[1].flow")
+  expect refusal(`"capacity"`, `"flow": 77, "capacity"`)
+    == `tank "A": it has a flow, but the day has no machines`
 }

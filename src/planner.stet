@@ -4,8 +4,8 @@
 import random
 import ./day { Day }
 import ./mill { Transfer }
-import ./router { Choice, Router }
-import ./water { Liters, Water, max_liters }
+import ./router { Choice, Router, State }
+import ./water { Liters, max_liters }
 
 // One pass through the day, with windows that overlap by half.
 type Sweep {
@@ -38,11 +38,24 @@ type Search {
 }
 
 // The events from `first` up to `end` may change, and those up to `horizon` are scored.
-type Window { first: Size, end: Size, horizon: Size, tanks: List<Water> }
+type Window { first: Size, end: Size, horizon: Size, state: State }
 
 fn Search.score(edit self, window: Window) -> F64 {
-  var tanks = copy window.tanks
-  @router.run(@choices, window.first, window.horizon, edit tanks, _ => {})
+  var state = copy window.state
+  @router.run(@choices, window.first, window.horizon, edit state, (_, _) => {})
+}
+
+// Returns the liters that the window's first event moves to or from a tank, and those that are
+// drained from it to make way.
+fn Search.amounts(edit self, window: Window, tank: Size) -> (Liters, Liters) {
+  var moved = 0, dumped = 0, state = copy window.state
+  end = @router.end_of_overlap(window.first)
+  _ = @router.run(@choices, window.first, end, edit state, (event, transfer) => {
+    if event != window.first or transfer.tank() != tank { return }
+    if transfer.target is :drain { dumped = transfer.liters } else { moved = transfer.liters }
+  })
+
+  (moved, dumped)
 }
 
 // Returns a random amount from 0 to `most`, which is often close to `liters`.
@@ -117,9 +130,11 @@ fn Search.anneal(edit self, window: Window, trials: Int, boldness: F64) {
 // bath went on to save there, so that saving it would look useless. This forgets such choices, for
 // the window's first event.
 fn Search.drop_idle_drains(edit self, window: Window) {
-  for tank, held in window.tanks {
-    edit choice = @choices[window.first][tank]
-    if choice.keeps >= held.liters { choice.keeps = max_liters }
+  for tank, held in window.state.tanks {
+    if held.liters <= @choices[window.first][tank].keeps < max_liters
+        and @amounts(window, tank).1 == 0 {
+      @choices[window.first][tank].keeps = max_liters
+    }
   }
 }
 
@@ -127,7 +142,7 @@ fn Search.drop_idle_drains(edit self, window: Window) {
 // or from each tank in turn, and keeps what helps.
 fn Search.try_each_tank(edit self, window: Window) {
   var best = @score(window)
-  for tank in 0..window.tanks.size {
+  for tank in 0..@router.day.tanks.size {
     before = @choices[window.first][tank]
     if before.moves == max_liters { continue }
     @choices[window.first][tank].moves = max_liters
@@ -170,27 +185,14 @@ fn Search.tune(
 // Annealing leaves amounts that are only roughly right. This settles those of the window's first
 // event, so that a tank isn't given more than will be used, or a little too much for a later bath.
 fn Search.settle(edit self, window: Window) {
-  for tank, held in window.tanks {
-    var moved = 0, dumped = 0, tanks = copy window.tanks
-    _ = @router.run(@choices, window.first, window.first + 1, edit tanks, transfer => {
-      if transfer.source == :tank(tank) and transfer.target is :drain {
-        dumped = transfer.liters
-      } else if transfer.source == :tank(tank) or transfer.target == :tank(tank) {
-        moved = transfer.liters
-      }
-    })
-
+  for tank in 0..@router.day.tanks.size {
+    (moved, dumped) = @amounts(window, tank)
     if moved == 0 { continue }
     capacity = @router.day.tanks[tank].capacity
     @tune(window, tank, moved, capacity, (edit choice, liters) => choice.moves = liters)
     if dumped > 0 {
-      @tune(
-        window,
-        tank,
-        held.liters - dumped,
-        held.liters,
-        (edit choice, liters) => choice.keeps = liters,
-      )
+      kept = @choices[window.first][tank].keeps
+      @tune(window, tank, kept, kept + dumped, (edit choice, liters) => choice.keeps = liters)
     }
   }
 }
@@ -198,14 +200,21 @@ fn Search.settle(edit self, window: Window) {
 // Calls `improve` with each window in turn.
 fn Search.slide(edit self, width: Size, horizon: Size, improve: fn(edit Search, Window)) {
   count = @choices.size
-  var window = Window { first: 0, end: 0, horizon: 0, tanks: @router.opening_tanks() }
+  var window = Window { first: 0, end: 0, horizon: 0, state: @router.opening_state() }
   while window.first < count {
     window.end = min(window.first + width, count)
     window.horizon = min(window.first + horizon, count)
     improve(edit self, window)
 
     next = min(window.first + width.ceil_div(2), count)
-    _ = @router.run(@choices, window.first, next, edit window.tanks, _ => {})
+    _ = @router.run(
+      @choices,
+      window.first,
+      next,
+      edit window.state,
+      (_, _) => {},
+      will_continue: true,
+    )
     window.first = next
   }
 }

@@ -1,5 +1,6 @@
 import ./day { Bath }
 import ./mill { Mill, audit }
+import ./water { Water }
 import ./samples {
   bath, day_of, edit_machine, limits, on_machines, quality, random_day, random_day_with_machines,
 }

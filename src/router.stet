@@ -1,8 +1,11 @@
 // Turns the planner's choices into transfers, and scores them. Choices are only upper bounds, so
 // any choices at all give a plan that keeps the rules, and the search can change them freely.
+//
+// A bath books one transfer at a time, and only asks for its next tank once that has ended. So
+// tanks are asked for in order of time, and none stands idle while a bath waits for it.
 
-import ./blend { Blender, Offer, allowances, topped_up }
-import ./day { Bath, Day, Event }
+import ./blend { Blender, Offer, allowances, cut_to_fit, topped_up }
+import ./day { Bath, Day, Event, Minute, last_minute }
 import ./mill { Transfer }
 import ./water { Liters, Mixture, Quality, Water, max_liters }
 
@@ -24,6 +27,22 @@ const score_per_heating_unit = 1.0 / 100_000.0
 fn worth(quality: Quality, bath: Bath, fresh: Quality) -> F64 {
   warmth = F64(quality.temp - fresh.temp) * score_per_heating_unit
   if bath.heating(fresh.temp) > 0 { 1.0 + warmth } else { 1.0 - warmth / 100.0 }
+}
+
+// A filling or an emptying that's under way.
+type Job {
+  event: Size,
+  ready: Minute,                // when its machine is free for the next transfer
+  turn: Size = 0,               // how far it has got through its order of tanks
+  drawn: Mixture = Mixture {},  // what a fill has taken from them
+  saved: Liters = 0,            // what an emptying has given them
+}
+
+// The mill partway through a run.
+pub type State {
+  pub readonly tanks: List<Water>,  // what each will hold after the transfers that are booked
+  free_at: List<Minute>,            // when those end
+  jobs: List<Job> = [],             // those that are waiting for a transfer to end
 }
 
 pub type Router {
@@ -59,96 +78,180 @@ pub fn Router.usual_choices(self) -> List<List<Choice>> {
   List.filled_by(@events.size, event => List.filled(@day.tanks.size, @usual_choice(event)))
 }
 
-pub fn Router.opening_tanks(self) -> List<Water> { @day.tanks.map(tank => tank.holds) }
+pub fn Router.opening_state(self) -> State {
+  State { tanks: @day.tanks.map(tank => tank.holds), free_at: List.filled(@day.tanks.size, 0) }
+}
 
-// Fresh water goes in first, and then any other that the bath could take neat, so that the rest is
-// diluted as it arrives.
-fn Router.fill(
-  edit self,
-  event: Event,
-  row: [Choice],
-  edit tanks: [Water],
-  emit: fn(Transfer),
-) -> F64 {
-  (at, b) = (event.at, event.bath)
-  bath = @day.baths[b]
+// Returns the first later event that can't affect this one's transfers.
+pub fn Router.end_of_overlap(self, index: Size) -> Size {
+  bath = @day.baths[@events[index].bath]
+  deadline = match @events[index].action {
+    :fill => @day.fill_deadline(bath)
+    :empty => @day.empty_deadline(bath)
+  }
+
+  max(@events.partition_point(event => event.at < deadline), index + 1)
+}
+
+// A bath draws first on the tanks that it could take neat, so that the rest is diluted as it
+// arrives.
+fn Router.turn_to_draw(self, bath: Bath, tank: Size, quality: Quality) -> Size {
+  if quality.is_within(bath.limits) { tank } else { @day.tanks.size + tank }
+}
+
+// Sets `offers` to a fill's next draws, in order, as far as the first that takes time.
+fn Router.choose_draws(edit self, job: Job, row: [Choice], state: State) {
+  bath = @day.baths[@events[job.event].bath]
   @offers.clear()
-  for tank, held in tanks {
-    liters = min(held.liters, row[tank].moves)
-    if liters == 0 or not @day.can_draw(bath, tank) { continue }
-    quality = held.quality
+  for tank, held in state.tanks {
+    (wanted, quality) = (min(held.liters, row[tank].moves), held.quality)
+    if wanted == 0 or not @day.can_draw(bath, tank) { continue }
+    if @turn_to_draw(bath, tank, quality) < job.turn { continue }
+
+    at = max(job.ready, state.free_at[tank])
+    liters = min(wanted, @day.tanks[tank].liters_between(at, @day.fill_deadline(bath)))
+    if liters == 0 { continue }
     @offers.push(Offer { tank, liters, quality, worth: worth(quality, bath, @day.fresh) })
   }
 
-  var drawn = Mixture {}
-  room = allowances(bath, drawn, @day.fresh)
+  if @offers.is_empty() { return }
+  room = allowances(bath, job.drawn, @day.fresh)
   @blender.choose(edit @offers, room, @day.fresh, @typical_liters / 100)
-  for draw in @offers { drawn = drawn.plus(draw.drawn, draw.quality) }
-  @received[b] = topped_up(drawn, bath, @day.fresh).quality()
-
-  reused = drawn.liters
-  if reused < bath.liters {
-    emit(Transfer { at, source: :fresh, target: :bath(b), liters: bath.liters - reused })
-  }
-
   @offers.retain(draw => draw.drawn > 0)
   @offers.sort_by(draw => not draw.quality.is_within(bath.limits))
+
+  // The later draws may not be there when their turn comes, so these can't rely on them.
+  slow = @offers.find_where(draw => @day.tanks[draw.tank].flow is not none) else return
+  @offers.truncate(slow + 1)
+  cut_to_fit(edit @offers, room, @day.fresh)
+  @offers.retain(draw => draw.drawn > 0)
+}
+
+// Fresh water goes in first, but how much is only known once the draws are over.
+fn Router.fill(
+  edit self,
+  edit job: Job,
+  row: [Choice],
+  edit state: State,
+  emit: fn(Transfer),
+) -> F64 {
+  (b, now) = (@events[job.event].bath, job.ready)
+  @choose_draws(job, row, state)
+  bath = @day.baths[b]
   for draw in @offers {
-    tanks[draw.tank].liters -= draw.drawn
-    emit(Transfer { at, source: :tank(draw.tank), target: :bath(b), liters: draw.drawn })
+    (t, liters) = (draw.tank, draw.drawn)
+    at = max(job.ready, state.free_at[t])
+    minutes = @day.tanks[t].minutes_for(liters)
+    emit(Transfer { at, minutes, source: :tank(t), target: :bath(b), liters })
+    state.tanks[t].liters -= liters
+    state.free_at[t] = at + minutes
+    job.ready = at + minutes
+    job.turn = @turn_to_draw(bath, t, draw.quality) + 1
+    job.drawn = job.drawn.plus(liters, draw.quality)
   }
 
+  if job.ready > now {
+    state.jobs.push(job)
+    return 0.0
+  }
+
+  reused = job.drawn.liters
+  if reused < bath.liters {
+    emit(Transfer {
+      at: bath.start,
+      source: :fresh,
+      target: :bath(b),
+      liters: bath.liters - reused,
+    })
+  }
+
+  @received[b] = topped_up(job.drawn, bath, @day.fresh).quality()
   spared = bath.heating(@day.fresh.temp) - bath.heating(@received[b].temp)
   F64(reused) + F64(spared) * score_per_heating_unit
 }
 
-fn Router.empty(self, event: Event, row: [Choice], edit tanks: [Water], emit: fn(Transfer)) -> F64 {
-  (at, b) = (event.at, event.bath)
+fn Router.empty(self, edit job: Job, row: [Choice], edit state: State, emit: fn(Transfer)) -> F64 {
+  (b, now) = (@events[job.event].bath, job.ready)
   bath = @day.baths[b]
-  quality = bath.used_quality(@received[b], @day.fresh)
-  var left = bath.leaves.liters
-  for t, edit held in tanks {
+  for t in job.turn..@day.tanks.size {
+    (tank, held) = (@day.tanks[t], state.tanks[t])
     kept = min(held.liters, row[t].keeps)
-    liters = min(min(left, row[t].moves), @day.tanks[t].capacity - kept)
-    if liters == 0 or not @day.can_save(bath, t) { continue }
+    wanted = min(min(bath.leaves.liters - job.saved, row[t].moves), tank.capacity - kept)
+    if wanted == 0 or not @day.can_save(bath, t) { continue }
 
-    if kept < held.liters {
-      emit(Transfer { at, source: :tank(t), target: :drain, liters: held.liters - kept })
+    // The tank is drained while it would be idle, if there's time, so that the bath needn't wait.
+    dumped = held.liters - kept
+    draining = tank.minutes_for(dumped)
+    at = max(now, state.free_at[t] + draining)
+    liters = min(wanted, tank.liters_between(at, @day.empty_deadline(bath)))
+    if liters == 0 { continue }
+
+    if dumped > 0 {
+      emit(Transfer {
+        at: at - draining,
+        minutes: draining,
+        source: :tank(t),
+        target: :drain,
+        liters: dumped,
+      })
     }
 
-    held = Water { liters: kept, quality: held.quality }.mixed_with(liters, quality)
-    left -= liters
-    emit(Transfer { at, source: :bath(b), target: :tank(t), liters })
+    minutes = tank.minutes_for(liters)
+    emit(Transfer { at, minutes, source: :bath(b), target: :tank(t), liters })
+    quality = bath.used_quality(@received[b], @day.fresh)
+    state.tanks[t] = Water { liters: kept, quality: held.quality }.mixed_with(liters, quality)
+    state.free_at[t] = at + minutes
+    job.saved += liters
+    if minutes > 0 {
+      state.jobs.push(Job { ..job, ready: at + minutes, turn: t + 1 })
+      return 0.0
+    }
   }
 
+  left = bath.leaves.liters - job.saved
   if left > 0 {
-    emit(Transfer { at, source: :bath(b), target: :drain, liters: left })
+    emit(Transfer { at: now, source: :bath(b), target: :drain, liters: left })
   }
 
-  -cost_per_stored_liter * F64(bath.leaves.liters - left)
+  -cost_per_stored_liter * F64(job.saved)
+}
+
+// Removes and returns the job whose turn is next, if it's ready by `minute`.
+fn State.next_job(edit self, minute: Minute) -> Job? {
+  first = try @jobs.find_min_by(job => (job.ready, job.event))
+  if @jobs[first].ready <= minute { @jobs.swap_remove(first) } else { none }
 }
 
 // Runs the events from `first` up to `end`, and returns their score. The earlier events must have
-// been run since their choices last changed, and `tanks` must be as they left it.
+// been run since their choices last changed, and `state` must be as they left it. Each transfer is
+// emitted with the event that it serves. If the run `will_continue`, the jobs that are still under
+// way are left for the next, and otherwise they're finished.
 pub fn Router.run(
   edit self,
   choices: [List<Choice>],
   first: Size,
   end: Size,
-  edit tanks: [Water],
-  emit: fn(Transfer),
+  edit state: State,
+  emit: fn(Size, Transfer),
+  will_continue: Bool = false,
 ) -> F64 {
-  var score = 0.0, transfers = 0
-  for index in first..end {
-    event = @events[index]
-    score += match event.action {
-      :fill => @fill(event, choices[index], edit tanks, transfer => {
+  var score = 0.0, transfers = 0, next = first
+  while next < end or not will_continue {
+    var job = state.next_job(if next < end { @events[next].at } else { last_minute }) else {
+      if next == end { break }
+      next += 1
+      Job { event: next - 1, ready: @events[next - 1].at }
+    }
+
+    index = job.event
+    score += match @events[index].action {
+      :fill => @fill(edit job, choices[index], edit state, transfer => {
         transfers += 1
-        emit(transfer)
+        emit(index, transfer)
       })
-      :empty => @empty(event, choices[index], edit tanks, transfer => {
+      :empty => @empty(edit job, choices[index], edit state, transfer => {
         transfers += 1
-        emit(transfer)
+        emit(index, transfer)
       })
     }
   }
@@ -156,8 +259,10 @@ pub fn Router.run(
   score - F64(transfers) * @transfer_cost()
 }
 
+// Returns the day's transfers in order of time, and within a minute, of the events that they serve.
 pub fn Router.transfers(edit self, choices: [List<Choice>]) -> List<Transfer> {
-  var transfers = List<Transfer>(), tanks = @opening_tanks()
-  _ = @run(choices, 0, @events.size, edit tanks, transfer => transfers.push(transfer))
-  transfers
+  var lines = List<(Size, Transfer)>(), state = @opening_state()
+  _ = @run(choices, 0, @events.size, edit state, (event, transfer) => lines.push((event, transfer)))
+  lines.sort_by(((event, transfer)) => (transfer.at, event, transfer.source is not :fresh))
+  lines.map(((_, transfer)) => transfer)
 }

@@ -97,8 +97,8 @@ pub fn random_day(seed: Int, most_baths: Int) -> Day {
   day
 }
 
-// A random day whose baths are moved onto a few machines, with some of their pipes missing. Many
-// baths have no minute to spare, before or after them.
+// A random day whose baths are moved onto a few machines, with some of their pipes missing, and
+// pumps on most tanks. Many baths have no minute to spare, before or after them.
 pub fn random_day_with_machines(seed: Int, most_baths: Int) -> Day {
   var day = random_day(seed, most_baths), rng = random.new(seed +% 1)
   every_tank: List<Size> = List.filled_by(day.tanks.size, tank => tank)
@@ -109,6 +109,12 @@ pub fn random_day_with_machines(seed: Int, most_baths: Int) -> Day {
     draws_from: every_tank.filter(_ => rng.chance(0.8)),
     saves_to: every_tank.filter(_ => rng.chance(0.8)),
   })
+
+  for edit tank in day.tanks {
+    if rng.chance(0.8) {
+      tank.flow = 1 + rng.below(tank.capacity.ceil_div(1 + rng.below(12)))
+    }
+  }
 
   var free_at = List.filled(machines.size, 0)
   for edit one in day.baths {
