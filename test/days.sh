@@ -25,6 +25,12 @@ check_day one-machine.json 44 28
 python3 "$here/make_day.py" 12 4 3 > twelve-machines.json
 check_day twelve-machines.json 52 34
 
+# Six jets share three pumps of 800 liters a minute. With slower ones, there's less to save.
+python3 "$here/make_day.py" 6 3 1 800 > six-jets.json
+check_day six-jets.json 54 36
+python3 "$here/make_day.py" 6 4 5 300 > slow-pumps.json
+check_day slow-pumps.json 41 30
+
 # A plan that couldn't be written is a failure.
 if [ -c /dev/full ]; then
   code=0

@@ -1,4 +1,7 @@
-"""Prints a made-up day for a towel mill: make_day.py MACHINES TANKS SEED."""
+"""Prints a made-up day for a towel mill: make_day.py MACHINES TANKS SEED [FLOW].
+
+With a flow, the day lists its machines, and each tank pumps that many liters a minute.
+"""
 import json
 import random
 import sys
@@ -49,10 +52,17 @@ def machine_baths(machine, rng):
         minute += 30
 
 
-machines, tanks, seed = map(int, sys.argv[1:])
+machines, tanks, seed, *flow = map(int, sys.argv[1:])
 rng = random.Random(seed)
-print(json.dumps({
+day = {
     "fresh": {"color": 1, "salt": 400, "temp": 25},
     "tanks": [{"name": f"Tank {t + 1}", "capacity": rng.choice([4000, 6000, 10000])} for t in range(tanks)],
     "baths": [bath for machine in range(machines) for bath in machine_baths(machine + 1, rng)],
-}))
+}
+if flow:
+    day["machines"] = [{"name": f"Jet {m + 1}", "fill_minutes": 8, "empty_minutes": 5} for m in range(machines)]
+    for tank in day["tanks"]:
+        tank["flow"] = flow[0]
+    for bath in day["baths"]:
+        bath["machine"] = bath["name"].split(" lot ")[0]
+print(json.dumps(day))

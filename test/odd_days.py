@@ -2,6 +2,7 @@
 """Plans small, odd days with the built program, and replays what it prints: odd_days.py [COUNT].
 
 Each day is run twice. The second time, its tanks start as the first report says that they're left.
+It's then moved onto machines and run again, and one of its sheets is compared with that plan.
 """
 import collections
 import json
@@ -56,6 +57,37 @@ def odd_day(rng):
     return {"fresh": fresh, "tanks": tanks, "baths": baths}
 
 
+def add_machines(day, rng):
+    """Has missing pipes, tanks with and without a flow, tanks to drain, and baths with no minute to spare."""
+    tank_names = [tank["name"] for tank in day["tanks"]]
+    for tank in day["tanks"]:
+        if rng.random() < 0.8:
+            tank["flow"] = rng.choice([1, 10**9] + [rng.randint(1, tank["capacity"] // 4 + 1)] * 8)
+        if rng.random() < 0.3:
+            tank["holds"] = {"liters": tank["capacity"] // 2, "color": 2 * 10**6, "salt": 0, "temp": 20}
+
+    day["machines"] = []
+    for m in range(rng.randint(1, 5)):
+        name = rng.choice(NAMES).format("Jet", m)
+        day["machines"].append({"name": name, "fill_minutes": rng.randint(0, 6), "empty_minutes": rng.randint(0, 6)})
+        for pipes in ("draws_from", "saves_to"):
+            if rng.random() < 0.3:
+                day["machines"][-1][pipes] = rng.sample(tank_names, rng.randint(0, len(tank_names)))
+
+    free_at, spans = collections.Counter(), []
+    for bath in day["baths"]:
+        machine = rng.choice(day["machines"])
+        bath["machine"] = machine["name"]
+        start = free_at[machine["name"]] + rng.randint(0, 2)
+        spans.append((start, start + max(machine["fill_minutes"] + rng.randint(0, 2), 1)))
+        free_at[machine["name"]] = spans[-1][1] + machine["empty_minutes"]
+
+    dawn = rng.choice([0, 23 * 60 + 55, 47 * 60 + 59 - max(free_at.values(), default=0)])
+    for bath, span in zip(day["baths"], spans):
+        bath["start"], bath["end"] = ("%d:%02d" % divmod(dawn + minute, 60) for minute in span)
+    rng.shuffle(day["baths"])
+
+
 def planned(day):
     """Returns the day's report, once it has been replayed."""
     source = json.dumps(day)
@@ -73,12 +105,16 @@ def planned(day):
     seen["a tank that starts with water"] += "stored at the start" in run.stdout
     seen["a tank that's left with water"] += "is left with" in run.stdout
     seen["reuse that stops at max_temp"] += stops_at_max_temp(source, run.stdout)
+
+    lines = replay.lines_of(day, run.stdout)
+    seen["a wait for a tank"] += replay.check_timing(day, lines) > 0
+    seen["a tank that takes time to drain"] += any(line.until > line.at and not line.machine for line in lines)
     return run.stdout
 
 
 def stops_at_max_temp(source, report):
     day = json.loads(source, parse_float=replay.Fraction)
-    mill = replay.Mill(day, report.split("\n\n")[0].splitlines()[2:], replay.rounded_up)
+    mill = replay.Mill(day, replay.lines_of(day, report), replay.rounded_up)
     return any(
         day["fresh"]["temp"] < mill.fills[bath["name"]].quality["temp"] == bath.get("max_temp") for bath in day["baths"]
     )
@@ -86,13 +122,19 @@ def stops_at_max_temp(source, report):
 
 seen = collections.Counter()
 for seed in range(int(sys.argv[1]) if sys.argv[1:] else 150):
-    day = odd_day(random.Random(seed))
+    rng = random.Random(seed)
+    day = odd_day(rng)
     left = replay.leftovers(planned(day))
     for tank in day["tanks"]:
         tank.pop("holds", None)
         if holds := left.get(tank["name"]):
             tank["holds"] = {key: int(figure) if key == "liters" else float(figure) for key, figure in holds.items()}
     planned(day)
+
+    add_machines(day, rng)
+    name = rng.choice(day["machines"] + day["tanks"])["name"]
+    command = [os.environ["PROGRAM"], "--sheet", name.upper(), "-"]
+    replay.check_sheet(name, subprocess.check_output(command, input=json.dumps(day), encoding="utf-8"), planned(day))
 
 # The days have to go on reaching the cases that they're here for.
 print(dict(seen))

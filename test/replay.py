@@ -4,6 +4,7 @@ It shares nothing with the program. It follows the water twice: in exact fractio
 as NOTES.md says, which has to give every printed figure to its last digit.
 Prints the whole percentages of fresh water and of heating that were saved.
 """
+import collections
 import json
 import math
 import re
@@ -14,6 +15,10 @@ from fractions import Fraction
 MEASURES = ("color", "salt", "temp")
 KWH_PER_LITER_DEGREE = Fraction(4186, 3_600_000)
 LEFT_TO_RIGHT_MARK = "\u200e"
+NO_MACHINE = {"fill_minutes": 0, "empty_minutes": 0}
+
+# `machine` is None where it's blank, and `until` is `at`.
+Line = collections.namedtuple("Line", "at until machine liters source target notes")
 
 
 def minute(text):
@@ -23,6 +28,84 @@ def minute(text):
 
 def number(text):
     return Fraction(text.replace(",", "").rstrip("%"))
+
+
+def cells_of(text):
+    """Leaves out the blank ones."""
+    return re.split(r" {2,}", text.replace(LEFT_TO_RIGHT_MARK, ""))
+
+
+def read_line(text, machines):
+    time, *cells = cells_of(text)
+    until = cells.pop(0) if re.fullmatch(r"\d\d:\d\d", cells[0]) else None
+    assert until is None or minute(until) > minute(time), text
+    machine = cells.pop(0) if cells[0] in machines else None
+    amount, source, target, *notes = cells
+    return Line(minute(time), minute(until or time), machine, number(amount), source, target, notes)
+
+
+def check_timing(day, lines):
+    """Returns how many of the baths' transfers had to wait for a tank."""
+    tanks, baths, machines = ({it["name"]: it for it in day.get(kind, [])} for kind in ("tanks", "baths", "machines"))
+    busy = collections.defaultdict(set)  # the minutes that each tank and machine spends pumping
+    free_at, emptied_into = {}, collections.defaultdict(list)
+    moment, waits = (), 0
+
+    for index, line in enumerate(lines):
+        tank = tanks.get(line.source) or tanks.get(line.target) or {}
+        assert line.until - line.at == (math.ceil(line.liters / tank["flow"]) if "flow" in tank else 0), line
+        equipment = [name for name in (tank.get("name"), line.machine) if name]
+        for name in equipment:
+            assert line.at >= free_at.get(name, 0), f"{name} is in two transfers at once: {line}"
+
+        is_fill = line.target in baths
+        bath = baths.get(line.target if is_fill else line.source)
+        assert line.machine == (bath or {}).get("machine"), line
+        if bath:
+            machine = machines.get(line.machine, NO_MACHINE)
+            due = minute(bath["start" if is_fill else "end"])
+            assert due <= line.at and line.until <= due + machine["fill_minutes" if is_fill else "empty_minutes"], line
+            assert not tank or tank["name"] in machine.get("draws_from" if is_fill else "saves_to", tanks), line
+
+            # It begins as soon as its tank and machine are free.
+            waited = set(range(max(due, free_at.get(line.machine, 0)), line.at))
+            assert waited <= busy[tank.get("name")], f"this could have begun sooner: {line}"
+            waits += bool(waited)
+
+            if not is_fill:
+                assert "drain" not in emptied_into[bath["name"]], f"a bath is drained last: {line}"
+                emptied_into[bath["name"]].append(line.target)
+        else:
+            # A tank is drained for the save that comes next.
+            save = next(later for later in lines[index + 1:] if line.source in (later.source, later.target))
+            assert save.at == line.until, line
+            bath = baths[save.source]
+            due = minute(bath["end"])
+
+        # Within a minute, lines follow the starts and ends that they serve, and ends come first.
+        assert (line.at, due, is_fill, day["baths"].index(bath)) >= moment, line
+        moment = (line.at, due, is_fill, day["baths"].index(bath))
+
+        for name in equipment:
+            free_at[name] = line.until
+            busy[name].update(range(line.at, line.until))
+
+    return waits
+
+
+def check_sheet(name, sheet, report):
+    """A sheet has exactly the whole plan's lines for its machine or tank."""
+    title, heading, *lines = sheet.splitlines()
+    _, whole_heading, *whole = report.split("\n\n")[0].splitlines()
+    assert title.replace(LEFT_TO_RIGHT_MARK, "") == f"TRANSFERS FOR {name}, IN ORDER", title
+    check_directions(title, [name])
+    assert cells_of(heading) == cells_of(whole_heading), heading
+    assert list(map(cells_of, lines)) == [cells for cells in map(cells_of, whole) if name in cells], sheet
+
+
+def lines_of(day, report):
+    machines = {machine["name"] for machine in day.get("machines", [])}
+    return [read_line(text, machines) for text in report.split("\n\n")[0].splitlines()[2:]]
 
 
 def unrounded(quality):
@@ -71,7 +154,6 @@ class Mill:
         self.pours = {name: [] for name in self.baths}  # the water of each, and what the bath then holds
         self.opening = self.stored()
         self.fresh_in = self.drained = 0
-        self.moment = (0, False)
 
         for line in lines:
             self.carry_out(line)
@@ -85,13 +167,8 @@ class Mill:
         return sum(tank.liters for tank in self.tanks.values())
 
     def carry_out(self, line):
-        time, amount, source, target, *notes = re.split(r" {2,}", line.replace(LEFT_TO_RIGHT_MARK, ""))
-        now, liters = minute(time), number(amount)
-
-        # Within one minute, baths are emptied before others are filled.
-        moment = (now, target in self.baths)
-        assert liters > 0 and moment >= self.moment, line
-        self.moment = moment
+        liters, source, target, notes = line.liters, line.source, line.target, list(line.notes)
+        assert liters > 0, line
 
         if source == "fresh water":
             assert target in self.baths and self.fills[target].liters == 0, line
@@ -105,7 +182,7 @@ class Mill:
         else:
             bath, fill = self.baths[source], self.fills[source]
             assert target not in self.baths, line
-            assert now == minute(bath["end"]) and fill.liters == bath["liters"], line
+            assert fill.liters == bath["liters"], line
             self.released[source] += liters
             quality = {m: bath["leaves"][m] + max(fill.quality[m] - self.fresh[m], 0) for m in ("color", "salt")}
             cooling = max(max(self.fresh["temp"], bath.get("heat_to", 0)) - bath["leaves"]["temp"], 0)
@@ -120,7 +197,6 @@ class Mill:
             assert self.capacities[target] >= tank.liters == number(notes.pop(0)), line
         else:
             bath, fill = self.baths[target], self.fills[target]
-            assert now == minute(bath["start"]), line
             fill.add(liters, quality)
             self.pours[target].append((quality, fill.quality))
             if fill.liters == bath["liters"]:
@@ -172,12 +248,14 @@ def leftovers(report):
 def replay(source, report):
     """Checks all that's printed, and returns the percentages of fresh water and of heating saved."""
     day = json.loads(source, parse_float=Fraction)
-    names = [place["name"] for place in day["tanks"] + day["baths"]]
+    names = [place["name"] for place in day["tanks"] + day["baths"] + day.get("machines", [])]
     for line in report.splitlines():
         check_directions(line, names)
 
-    instructions, savings, balance = (part.splitlines() for part in report.split("\n\n"))
-    exact, mill = (Mill(day, instructions[2:], rounding) for rounding in (unrounded, rounded_up))
+    _, savings, balance = (part.splitlines() for part in report.split("\n\n"))
+    lines = lines_of(day, report)
+    check_timing(day, lines)
+    exact, mill = (Mill(day, lines, rounding) for rounding in (unrounded, rounded_up))
 
     # Rounding never hides anything, and adds less than a hundredth of a unit.
     real_vessels = exact.fills | exact.tanks
@@ -190,7 +268,9 @@ def replay(source, report):
     # A bath is within its limits after every line, unless it blends waters that are each beyond them.
     for name, pours in mill.pours.items():
         limits = limits_of(mill.baths[name], mill.fresh)
-        if sum(not is_within(water, limits) for water, _ in pours) < 2:
+        beyond = [not is_within(water, limits) for water, _ in pours]
+        assert beyond == sorted(beyond), f"{name} should draw first on what it could take neat"
+        if sum(beyond) < 2:
             assert all(is_within(held, limits) for _, held in pours), f"{name} is beyond its limits partway"
 
     demand = sum(bath["liters"] for bath in day["baths"])
