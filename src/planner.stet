@@ -64,19 +64,29 @@ fn Search.nudged(edit self, liters: Liters, most: Liters) -> Liters {
   (min(liters, most) + @rng.below(2 * reach + 1) - reach).clamp(0, most)
 }
 
+// A pump's last minute counts whole however little it moves, so the best amount often just fills
+// it.
+fn Search.in_whole_minutes(edit self, tank: Size, liters: Liters) -> Liters {
+  flow = @router.day.tanks[tank].flow else return liters
+  if @rng.chance(0.5) { liters - liters % flow } else { liters }
+}
+
 // Makes a random change to one event's choices.
 fn Search.vary(edit self, index: Size) {
   event = @router.events[index]
   tank = @rng.below(@router.day.tanks.size)
   capacity = @router.day.tanks[tank].capacity
   bath = @router.day.baths[event.bath]
-  most = min(capacity, if event.action is :fill { bath.liters } else { bath.leaves.liters })
+  most = min(
+    min(capacity, if event.action is :fill { bath.liters } else { bath.leaves.liters }),
+    @router.day.tanks[tank].liters_between(event.at, @router.deadline(event)),
+  )
 
   var choice = @choices[index][tank]
   match @rng.below(if event.action is :fill { 3 } else { 6 }) {
     0 => choice = Choice { moves: 0 }
     1 => choice = Choice { moves: max_liters }
-    2 => choice.moves = @nudged(choice.moves, most)
+    2 => choice.moves = @in_whole_minutes(tank, @nudged(choice.moves, most))
     3 => choice = Choice { moves: max_liters, keeps: @nudged(choice.keeps, capacity) }
     else => {
       // Save in this tank alone, after emptying it, making room in it or leaving it as it is.

@@ -1,4 +1,4 @@
-import ./day { Bath }
+import ./day { Bath, Event }
 import ./mill { Mill, audit }
 import ./water { Water }
 import ./samples {
@@ -184,4 +184,68 @@ test "water is saved in the tank that a later bath is piped to" {
   var day = on_machines(day_of([1000, 600], baths))
   edit_machine(edit day, 1, machine => machine.draws_from = [1])
   expect liters_saved(day) == 600 and planned(day).stored() == 0
+}
+
+test "a fill's few minutes go to the faster pump" {
+  var day = on_machines(day_of([5000, 5000], [bath(6, 4000)]), 4, 0)
+  fast = each(0, 1)
+  for t, edit tank in day.tanks {
+    tank.flow = if t == fast { 700 } else { 150 }
+    tank.holds = Water { liters: 5000, quality: quality(0) }
+  }
+
+  expect liters_saved(day) == 2800
+}
+
+test "a slow tank of dark water is drained in time for a clean rinse" {
+  baths = [bath(6, 1000, leaves: quality(2)), bath(8, 1000, limits(2))]
+  var day = on_machines(day_of([5000], baths), 10, 10)
+  day.tanks[0].flow = 100
+  day.tanks[0].holds = Water { liters: 5000, quality: quality(5000) }
+  expect liters_saved(day) == 1000
+}
+
+// The most that one tank can save from this event on, if every bath can use any water. It tries
+// every amount, in steps of 250 liters, as soon as the tank is free.
+fn most_pumped(day: Day, events: [Event], held: Int, free_at: Int) -> Int {
+  event = events.first() else return 0
+  (tank, machine) = (day.tanks[0], (day.machines else [])[event.bath])
+  is_fill = event.action is :fill
+  deadline = event.at + if is_fill { machine.fill_minutes } else { machine.empty_minutes }
+  room = if is_fill { held } else { tank.capacity - held }
+
+  var most = most_pumped(day, events[1..], held, free_at)
+  for liters in 250..=min(room, day.baths[event.bath].liters) by 250 {
+    until = max(event.at, free_at) + liters.ceil_div(tank.flow else panic("it has a flow"))
+    if until > deadline { break }
+    most = max(
+      most,
+      if is_fill {
+        liters + most_pumped(day, events[1..], held - liters, until)
+      } else {
+        most_pumped(day, events[1..], held + liters, until)
+      },
+    )
+  }
+
+  most
+}
+
+test "on tiny days with a pump it saves as much as trying everything does" {
+  var rng = random.new(each(0..40))
+  baths = List.filled_by(4, _ => {
+    start = 10 * rng.below(2) + rng.below(4)
+    Bath { ..bath(0, 250 * (1 + rng.below(8)), leaves: quality(0)), start, end: start + 8 }
+  })
+
+  var day = on_machines(day_of([250 * (2 + rng.below(10))], baths))
+  day.tanks[0].flow = 250 * (1 + rng.below(3))
+  for m in 0..4 {
+    edit_machine(edit day, m, machine => {
+      machine.fill_minutes = 1 + rng.below(7)
+      machine.empty_minutes = 1 + rng.below(7)
+    })
+  }
+
+  expect liters_saved(day) == most_pumped(day, day.events(), 0, 0)
 }

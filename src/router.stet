@@ -82,14 +82,16 @@ pub fn Router.opening_state(self) -> State {
   State { tanks: @day.tanks.map(tank => tank.holds), free_at: List.filled(@day.tanks.size, 0) }
 }
 
+pub fn Router.deadline(self, event: Event) -> Int {
+  match event.action {
+    :fill => @day.fill_deadline(@day.baths[event.bath])
+    :empty => @day.empty_deadline(@day.baths[event.bath])
+  }
+}
+
 // Returns the first later event that can't affect this one's transfers.
 pub fn Router.end_of_overlap(self, index: Size) -> Size {
-  bath = @day.baths[@events[index].bath]
-  deadline = match @events[index].action {
-    :fill => @day.fill_deadline(bath)
-    :empty => @day.empty_deadline(bath)
-  }
-
+  deadline = @deadline(@events[index])
   max(@events.partition_point(event => event.at < deadline), index + 1)
 }
 
