@@ -6,7 +6,14 @@ import ./day { Bath }
 import ./water { Liters, Mixture, Quality }
 
 // Water that a tank can spare, what each liter of it is worth in this bath, and how much is taken.
-pub data Offer { tank: Size, liters: Liters, quality: Quality, worth: F64, drawn: Liters = 0 }
+pub data Offer {
+  tank: Size,
+  liters: Liters,
+  quality: Quality,
+  worth: F64,
+  most_in_time: Int? = none,  // what its pump could move if it had all of the fill's time
+  drawn: Liters = 0,
+}
 
 // The bath's volume, and then its limits on color, salt and temperature.
 const limit_count = 4
@@ -32,8 +39,8 @@ pub fn allowances(bath: Bath, drawn: Mixture, fresh: Quality) -> Allowances {
 }
 
 // A simplex tableau. It has a column for each offer and then one of right-hand sides, and a row for
-// each limit, one for each offer's size and then the objective. The search solves millions of
-// these, so one Blender's memory serves them all.
+// each limit, one for each offer's size, one for the fill's time if pumps have to share it, and
+// then the objective. The search solves millions of these, so one Blender's memory serves them all.
 pub type Blender {
   cells: List<F64> = [],
   column_variables: List<Int> = [],  // Offers' liters are numbered first, and then slacks.
@@ -43,7 +50,8 @@ pub type Blender {
 pub fn Blender.new() -> Blender { Blender {} }
 
 fn Blender.set_up(edit self, offers: [Offer], room: Allowances, fresh: Quality) {
-  (count, width, height) = (offers.size, offers.size + 1, limit_count + offers.size)
+  time_rows = if offers.count(offer => offer.most_in_time is not none) > 1 { 1 } else { 0 }
+  (count, width, height) = (offers.size, offers.size + 1, limit_count + offers.size + time_rows)
   @cells.clear()
   @cells.grow_by((height + 1) * width, 0.0)
   for row, allowance in room { @cells[row * width + count] = F64(allowance) }
@@ -53,6 +61,17 @@ fn Blender.set_up(edit self, offers: [Offer], room: Allowances, fresh: Quality) 
     @cells[(limit_count + column) * width + column] = 1.0
     @cells[(limit_count + column) * width + count] = F64(offer.liters)
     @cells[height * width + column] = -offer.worth
+  }
+
+  // The pumps run one after another, so their shares of the time add up to 1 at most.
+  if time_rows > 0 {
+    for column, offer in offers {
+      if offer.most_in_time is some(most) {
+        @cells[(height - 1) * width + column] = 1.0 / F64(most)
+      }
+    }
+
+    @cells[(height - 1) * width + count] = 1.0
   }
 
   @column_variables.clear()

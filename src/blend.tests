@@ -47,6 +47,15 @@ test "the water that's worth more goes first" {
   expect drawn(offers, bath(6, 1000)) == [200, 800]
 }
 
+test "pumps share a fill's time" {
+  offers = [
+    Offer { ..offer(1200, quality(0), 1.3), most_in_time: 1200 },
+    Offer { ..offer(2000, quality(0)), most_in_time: 4000 },
+  ]
+
+  expect drawn(offers, bath(6, 3000)) == [600, 2000]
+}
+
 test "rounding doesn't call for a liter of fresh water" {
   offers = [offer(1000, quality(30), 2.0), offer(1000, quality(0))]
   expect drawn(offers, bath(6, 1000, limits(10))) == [333, 667]

@@ -229,24 +229,46 @@ fn Search.slide(edit self, width: Size, horizon: Size, improve: fn(edit Search, 
   }
 }
 
+fn Search.improve(edit self, effort: Int) {
+  for sweep in sweeps {
+    @slide(sweep.width, sweep.horizon, (edit state, window) => {
+      state.anneal(window, sweep.trials * effort, sweep.boldness)
+    })
+
+    @slide(1, 1, (edit state, window) => state.drop_idle_drains(window))
+  }
+
+  @slide(1, far_horizon, (edit state, window) => state.try_each_tank(window))
+  for _ in 0..2 {
+    @slide(1, far_horizon, (edit state, window) => state.settle(window))
+  }
+}
+
+// Pumps make many plans that no one change improves, since a gain needs two baths to give way at
+// once. A short day is quick to search, so it gets several fresh starts.
+fn attempts(day: Day) -> Int {
+  if day.tanks.all(tank => tank.flow is none) { return 1 }
+  max(80 / (day.baths.size + 5), 1)
+}
+
 // The time that it takes is in proportion to `effort`.
 pub fn plan(day: Day, effort: Int = 10) -> List<Transfer> {
   router = Router(day)
-  var search = Search { choices: router.usual_choices(), router }
+  var best_choices = router.usual_choices(), best = -F64.infinity()
+  count = best_choices.size
+  whole_day = Window { first: 0, end: count, horizon: count, state: router.opening_state() }
+  var search = Search { choices: [], router }
   if not day.tanks.is_empty() {
-    for sweep in sweeps {
-      search.slide(sweep.width, sweep.horizon, (edit state, window) => {
-        state.anneal(window, sweep.trials * effort, sweep.boldness)
-      })
-
-      search.slide(1, 1, (edit state, window) => state.drop_idle_drains(window))
-    }
-
-    search.slide(1, far_horizon, (edit state, window) => state.try_each_tank(window))
-    for _ in 0..2 {
-      search.slide(1, far_horizon, (edit state, window) => state.settle(window))
+    for _ in 0..attempts(day) {
+      search.choices = search.router.usual_choices()
+      search.improve(effort)
+      score = search.score(whole_day)
+      if score > best + least_gain {
+        best = score
+        best_choices = search.choices
+      }
     }
   }
 
-  search.router.transfers(search.choices)
+  search.router.transfers(best_choices)
 }

@@ -232,7 +232,7 @@ fn most_pumped(day: Day, events: [Event], held: Int, free_at: Int) -> Int {
 }
 
 test "on tiny days with a pump it saves as much as trying everything does" {
-  var rng = random.new(each(0..40))
+  var rng = random.new(each(0..300))
   baths = List.filled_by(4, _ => {
     start = 10 * rng.below(2) + rng.below(4)
     Bath { ..bath(0, 250 * (1 + rng.below(8)), leaves: quality(0)), start, end: start + 8 }
@@ -248,4 +248,22 @@ test "on tiny days with a pump it saves as much as trying everything does" {
   }
 
   expect liters_saved(day) == most_pumped(day, day.events(), 0, 0)
+}
+
+// The first bath's two minutes are best spent at the fast pump. That only pays if the second bath
+// then takes just four minutes at the slow one, and not all that it could.
+test "two baths both give way, if that saves more" {
+  baths = [
+    Bath { ..bath(6, 3000, limits(10)), start: 365 },
+    Bath { ..bath(6, 3000, limits(20)), start: 366 },
+  ]
+  var day = on_machines(day_of([2500, 3000], baths), 8, 0)
+  edit_machine(edit day, 0, machine => machine.fill_minutes = 2)
+  slow = each(100, 120, 150, 180, 200)
+  for t, edit tank in day.tanks {
+    tank.flow = [slow, 500][t]
+    tank.holds = Water { liters: tank.capacity, quality: quality(20, 0, [60, 30][t]) }
+  }
+
+  expect audit(day, plan(day)).fresh_in == 6000 - (3000 + 4 * slow)
 }

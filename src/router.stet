@@ -113,7 +113,15 @@ fn Router.choose_draws(edit self, job: Job, row: [Choice], state: State) {
     at = max(job.ready, state.free_at[tank])
     liters = min(wanted, @day.tanks[tank].liters_between(at, @day.fill_deadline(bath)))
     if liters == 0 { continue }
-    @offers.push(Offer { tank, liters, quality, worth: worth(quality, bath, @day.fresh) })
+    @offers.push(Offer {
+      tank,
+      liters,
+      quality,
+      worth: worth(quality, bath, @day.fresh),
+      most_in_time: @day.tanks[tank].flow.map(
+        flow => flow * (@day.fill_deadline(bath) - job.ready)
+      ),
+    })
   }
 
   if @offers.is_empty() { return }
