@@ -103,16 +103,19 @@ fn Blender.next_pivot(self) -> (Int, Int)? {
 fn Blender.pivot(edit self, row: Int, column: Int) {
   width = @column_variables.size + 1
   inverse = 1.0 / @cells[row * width + column]
-  @cells[row * width + column] = 1.0
   for at in 0..width { @cells[row * width + at] *= inverse }
+
+  // The pivot's column is written after each loop, since a vector load stalls behind a small store.
+  @cells[row * width + column] = inverse
 
   for other in 0..=@row_variables.size {
     factor = @cells[other * width + column]
     if other == row or factor == 0.0 { continue }
-    @cells[other * width + column] = 0.0
     for at in 0..width {
       @cells[other * width + at] -= factor * @cells[row * width + at]
     }
+
+    @cells[other * width + column] = 0.0 - factor * inverse
   }
 
   swap(edit @column_variables[column], edit @row_variables[row])
