@@ -426,6 +426,15 @@ pub fn audit(day: Day, transfers: [Transfer]) -> Mill {
   }
 
   timing.check(day, transfers)
+  prove every later in 0..transfers.size {
+    every earlier in 0..later {
+      if transfers[earlier].target == transfers[later].source {
+        transfers[earlier].at + transfers[earlier].minutes <= transfers[later].at
+      }
+    }
+  } by {
+    timing.arrives_first(day, transfers, earlier, later)
+  }
 
   for b, bath in day.baths {
     run = mill.runs[b]

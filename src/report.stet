@@ -230,17 +230,31 @@ fn is_for(day: Day, transfer: Transfer, equipment: Equipment) -> Bool {
   }
 }
 
-// The positions of the transfers that keep this tank or machine busy, in order.
-spec fn lines_of(day: Day, log: [Transfer], equipment: Equipment) -> [Int] {
-  range_list(0, log.size).filter(i => occupies(day, log[i], equipment))
+// Of the `rows` for each transfer in `log`, those that keep this tank or machine busy, in order.
+spec fn rows_for(
+  equipment: Equipment,
+  day: Day,
+  log: [Transfer],
+  rows: [List<Text>],
+) -> [List<Text>] {
+  last = log.last() else return []
+  earlier = rows_for(equipment, day, log[..log.size - 1], rows)
+  if occupies(day, last, equipment) and rows.get(log.size - 1) is some(row) {
+    earlier + [row]
+  } else {
+    earlier
+  }
 }
 
 fn sheet_rows(mill: Mill, equipment: Equipment) -> List<List<Text>> {
   // They're exactly the whole plan's rows for this tank or machine.
-  claim result == lines_of(mill.day, mill.log, equipment).map(i => instruction_rows(mill)[i])
+  claim result == rows_for(equipment, mill.day, mill.log, instruction_rows(mill))
 
   var rows = List<List<Text>>()
-  for i, row in instruction_rows(mill) {
+  whole = instruction_rows(mill)
+  for i, row in whole {
+    invariant rows == rows_for(equipment, mill.day, mill.log[..i], whole)
+
     if is_for(mill.day, mill.log[i], equipment) { rows.push(row) }
   }
 

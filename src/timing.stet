@@ -2,7 +2,7 @@
 // other's way.
 
 import ./day { Day, Equipment, Flow }
-import ./mill { Place, Transfer, Violation }
+import ./mill { Place, Transfer, Violation, is_on_schedule, is_piped }
 
 // Whether a transfer keeps this tank or machine busy.
 pub spec fn occupies(day: Day, transfer: Transfer, equipment: Equipment) -> Bool {
@@ -47,6 +47,7 @@ fn reserve(edit free_at: Map<Equipment, Int>, equipment: Equipment, transfer: Tr
 }
 
 pub fn check(day: Day, transfers: [Transfer]) {
+  proved require every transfer in transfers { is_piped(day, transfer) }
   claim if succeeds {
     every transfer in transfers { takes_its_time(day, transfer) }
   }
@@ -54,11 +55,35 @@ pub fn check(day: Day, transfers: [Transfer]) {
   claim if succeeds { is_one_at_a_time(day, transfers) }
 
   var free_at = Map<Equipment, Int>()
-  for transfer in transfers {
+  for done, transfer in transfers {
+    invariant is_one_at_a_time(day, transfers[..done])
+    invariant every earlier in transfers[..done] {
+      every equipment: Equipment {
+        if occupies(day, earlier, equipment) {
+          free_at.get(equipment) is some(free) and earlier.at + earlier.minutes <= free
+        }
+      }
+    }
+
     minutes = transfer.tank().map(t => day.tanks[t].minutes_for(transfer.liters)) else 0
     if transfer.minutes != minutes { fail Violation.wrong_duration }
 
     if transfer.tank() is some(t) { reserve(edit free_at, :tank(t), transfer) }
     if transfer.machine(day) is some(m) { reserve(edit free_at, :machine(m), transfer) }
+  }
+}
+
+// Water can't leave a tank or a bath while an earlier line is still bringing it there.
+pub proof fn arrives_first(day: Day, log: [Transfer], earlier: Int, later: Int) {
+  require 0 <= earlier < later < log.size and is_one_at_a_time(day, log)
+  require is_piped(day, log[earlier]) and is_on_schedule(day, log[earlier])
+  require is_piped(day, log[later]) and is_on_schedule(day, log[later])
+  claim if log[earlier].target == log[later].source {
+    log[earlier].at + log[earlier].minutes <= log[later].at
+  }
+
+  if log[earlier].target is :tank(t) { prove occupies(day, log[earlier], :tank(t)) }
+  if log[earlier].target is :bath(b) and day.baths[b].machine is some(m) {
+    prove occupies(day, log[earlier], :machine(m))
   }
 }
