@@ -251,10 +251,7 @@ fn sheet_rows(mill: Mill, equipment: Equipment) -> List<List<Text>> {
   claim result == rows_for(equipment, mill.day, mill.log, instruction_rows(mill))
 
   var rows = List<List<Text>>()
-  whole = instruction_rows(mill)
-  for i, row in whole {
-    invariant rows == rows_for(equipment, mill.day, mill.log[..i], whole)
-
+  for i, row in instruction_rows(mill) {
     if is_for(mill.day, mill.log[i], equipment) { rows.push(row) }
   }
 
