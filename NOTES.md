@@ -4,7 +4,7 @@
 - **Whose turn is it at a tank?** The ticket lets a transfer wait its turn, but doesn't say who goes
   first. Here it's first come, first served: a bath asks for a tank once its own previous line has
   ended, and ties go by the order of starts and ends. A tank is never kept idle for a bath, so a bath
-  can't wait at an idle tank for water that's still to come. Allowing that would save a little more.
+  can't wait at an idle tank for water that's still to come. Should it be allowed to?
 
 ## Rules that must always hold
 1. Fresh water in, with any that the tanks began with, equals water drained, carried off or still

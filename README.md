@@ -35,16 +35,41 @@ three columns are what a bath holds once it's full. The exit code is 1 for a mis
 file, 2 for a wrong command or a file that can't be read, and 3 if the output couldn't be written.
 A closed pipe, as after `| head`, ends it quietly with 141.
 
+## Machines, pumps and sheets
+A day that lists its `machines` is planned for the mill's own pipes and pumps. Its lines also say when
+a transfer ends, if it takes any time, and whose machine it is. Lines may overlap, but never at one
+tank or machine. "Tank after" is the level once the transfer ends.
+
+`--sheet NAME` prints just one machine's or tank's lines of the same plan, and any other name exits
+with 2. A day without machines has tank sheets too.
+
+    ./rinse --sheet "Jet 2" examples/two_jets.json
+
+```
+TRANSFERS FOR Jet 2, IN ORDER
+Time   Until  Machine  Liters  From         To          Tank after  Color   Salt    °C
+06:31         Jet 2     1,000  fresh water  Navy scour
+06:34  06:38  Jet 2     2,000  Tank A       Navy scour           0      3  453.3  31.6
+07:20         Jet 2     2,000  Navy scour   drain
+```
+
+A transfer into or out of a tank takes its liters divided by the tank's `flow`, rounded up to a whole
+minute. Fresh water and a bath's draining take no time, and cover what can't be pumped in time. A tank
+may be drained ahead of the bath that needs it. That line has no machine, so **it's only on the tank's
+sheet.**
+
 ## The day's file
 It's JSON, as in [examples/morning.json](examples/morning.json). `-` reads it from standard input.
 
 | Field | Meaning |
 |-|-|
 | `fresh` | The `color`, `salt` and `temp` of the fresh water |
-| `tanks` | Each has a `name` and a `capacity` in liters. If it doesn't start empty, `holds` gives its `liters`, `color`, `salt` and `temp` |
-| `baths` | Each has the fields below. They may be in any order, and may overlap |
-| `name` | What the operators call it. No two baths or tanks share a name |
-| `start`, `end` | When it's filled and emptied, as `"06:30"`. For 1 a.m. tomorrow, write `"25:00"` |
+| `tanks` | Each has a `name` and a `capacity` in liters. If it doesn't start empty, `holds` gives its `liters`, `color`, `salt` and `temp`. In a day with machines, it may have a `flow`, in whole liters a minute. Without one, its transfers take no time |
+| `machines` | Optional. Each has a `name`, and the whole `fill_minutes` and `empty_minutes` that its baths get. `draws_from` and `saves_to` name the tanks that it's piped to. A missing list means every tank, and an empty one none |
+| `baths` | Each has the fields below. They may be in any order, and may overlap, but not on one machine |
+| `name` | What the operators call it. No two baths, tanks or machines share a name |
+| `machine` | The machine that it runs on, if the day has them. It can't start until that machine's previous bath's end, plus `empty_minutes` |
+| `start`, `end` | When its filling and its emptying begin, as `"06:30"`. For 1 a.m. tomorrow, write `"25:00"` |
 | `liters` | The water that it takes |
 | `max_color`, `max_salt` | The most that it tolerates in that water |
 | `heat_to` | Optional: the temperature that it's heated to |
@@ -66,12 +91,17 @@ heat, so the heating saved is a best case. Two more things need a margin:
 A search chooses what goes into each tank and when to drain one, and a small linear program finds each
 bath's blend. Saving water comes first, and sparing heat adds to a plan's score. The plan is good, but
 isn't always the best possible. The same file always gives the same plan. A day of 330 baths and four
-tanks takes about 5 seconds, and one of 1,660 baths and six tanks about 50.
+tanks takes about 5 seconds, and one of 1,660 baths and six tanks about 50. Pumps roughly double that,
+and a six-jet day with pumps takes about 3 seconds.
+
+With pumps, baths get each tank in the order that they ask for it. A fill is blended one pump at a
+time, and never counts on a later tank to dilute it more than fresh water would.
 
 ## What's proved, and what's tested
 **Checked on every run.** The search isn't proved. Its plan goes through an audit (src/mill.stet), and
 the program stops without instructions if that fails. It's proved that only an audited plan is written
-up, and that a run which plans a day and exits with 0 has printed that write-up whole.
+up, and that a run which plans a day and exits with 0 has printed that write-up, or a sheet of it,
+whole.
 
 **Proved of any plan that passes the audit,** for the day as it was read:
 
@@ -81,12 +111,18 @@ up, and that a run which plans a day and exits with 0 has printed that write-up 
 - The mixture that the transfers deliver to a bath is within its limits on color, salt and temperature.
   That follows the water through every earlier tank and bath, both as the program rounds it
   (src/contents.stet) and in exact fractions (src/unrounded.stet).
-- Transfers are in order of time. A bath takes exactly its liters, at its start, and releases exactly
-  what it leaves, at its end and no sooner.
+- Transfers are in order of time. A bath takes exactly its liters, between its start and `fill_minutes`
+  later, and releases exactly what it leaves, between its end and `empty_minutes` later. Without
+  machines, that's at its start and at its end.
+- A machine only draws from and saves to the tanks that it's piped to.
+- Each transfer takes just the minutes that its tank's flow calls for, and no tank or machine is in two
+  at once. No water leaves a tank or a bath until what earlier lines brought there has finished arriving.
 - After every transfer, no tank is over its capacity or has given more than it held.
 - All reuse goes through a tank. Tanks are only filled from baths, and fresh water only goes to baths.
 - There's one row of instructions for each transfer, in order, with its time, liters and places, and
-  the level that the transfers so far leave in its tank.
+  the level that the transfers so far leave in its tank. In a day with machines, it also has its end
+  and its machine.
+- A sheet has exactly the whole plan's rows for its machine or tank, in order.
 - The fresh water in the savings is that of the transfers, and the liters saved are just those that
   tanks gave to baths.
 - The heating is what the baths need from the temperatures that the transfers deliver, to the nearest
@@ -101,15 +137,19 @@ mixture, the heating, the percentages, the balance and the tanks' leftovers, the
 
 **Only tested:**
 
-- Reading the file, with its defaults and refusals.
+- Reading the file, with its defaults and refusals. Those are what keep two baths from being in one
+  machine at once.
+- That `--sheet` picks the machine or tank that's named, and the sheet's title.
 - Writing those numbers as text, and laying out the page. A separate script (test/replay.py) carries out
-  whole printed days, and checks every figure to its last digit. It gets three ordinary days and 150
-  small, odd ones, with `max_temp`, names in Urdu and tanks that start with water. Each odd day is run
-  again from its own printed leftovers.
-- That a bath gets its fresh water first, and that within a minute, emptying comes before filling.
+  whole printed days, and checks every figure to its last digit. It gets six ordinary days, three of
+  them with pumps, and 150 small, odd ones, with `max_temp`, names in Urdu and tanks that start with
+  water. Each odd day is run again from its own printed leftovers, and then on machines, with a sheet.
+- The order of a fill's lines, of an emptying's, and of those within a minute.
+- That a bath's transfer begins as soon as its tank and machine are free.
 - That a bath is within its limits while it fills too, unless it blends two or more tanks that are each
   beyond them.
 - That the planner's plans always pass the audit, so that a valid day gets its instructions.
-- How good the plans are. Tiny days are compared with an exhaustive search, and days with long waits
-  (test/long_waits.py) with their known best. The ordinary days have floors on the water and the heat
-  that they save. So does a day of 1,661 baths, in slow/large_day.sh, which is run by hand.
+- How good the plans are. Tiny days, with and without a pump, are compared with an exhaustive search,
+  and days with long waits (test/long_waits.py) with their known best. The ordinary days have floors on
+  the water and the heat that they save. So does a day of 1,661 baths, in slow/large_day.sh, which is
+  run by hand.

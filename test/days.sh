@@ -14,6 +14,7 @@ check_day() {
 }
 
 check_day "$here/../examples/morning.json" 40 29
+check_day "$here/../examples/two_jets.json" 33 10
 
 python3 "$here/make_day.py" 1 2 1 > one-machine.json
 check_day one-machine.json 44 28
