@@ -1,10 +1,10 @@
 # Notes
 
 ## Open questions
-- **Whose turn is it at a tank?** The ticket lets a transfer wait its turn, but doesn't say who goes
-  first. Here it's first come, first served: a bath asks for a tank once its own previous line has
-  ended, and ties go by the order of starts and ends. A tank is never kept idle for a bath, so a bath
-  can't wait at an idle tank for water that's still to come. Should it be allowed to?
+- **What if a bath can't take a tank's dregs?** The odd liters may put it beyond a limit, overfill it or
+  need a minute that it doesn't have. Here the draw then stops a step sooner, so that it leaves no dregs
+  either: from 1,230 L in steps of 50, a bath of 1,200 L gets 1,150, and 80 stay. With a step of 1,000 it
+  gets nothing. Should it take its 1,200 instead, and leave the 30?
 
 ## Rules that must always hold
 1. Fresh water in, with any that the tanks began with, equals water drained, carried off or still
@@ -18,6 +18,8 @@
 7. The plan can be carried out as timed: water only goes along pipes that exist, no faster than its
    tank's `flow`, and no tank or machine is in two transfers at once.
 8. A sheet has exactly the whole plan's lines for its machine or tank.
+9. Every transfer into or out of a tank with a `step` is a whole number of steps, or runs that tank dry.
+10. A day with no `step` prints exactly as it did before tanks had steps.
 
 ## Other rules
 - All reuse goes through a tank.
@@ -33,8 +35,13 @@
   each beyond them, such as salty clear water with tinted sweet water.
 - An emptying saves first, in the order of the file's tanks, and drains last.
 - A bath's transfer begins as soon as the bath's previous line has ended and its tank is free.
+- Tanks are first come, first served, and none is kept idle for a bath. A bath asks for a tank once its
+  own previous line has ended, and ties go by the order of starts and ends.
 - A tank is only drained to make way for a save, and that line serves the same end. It's timed to
-  finish just as the save can begin, which may be well before the first bath of the day.
+  finish just as the save can begin, which may be well before the first bath of the day. It's only
+  on that tank's sheet.
+- A draw or a drain leaves a tank dry, or with at least one step. Dregs get no line just to be rid of
+  them, so a tank that starts with less than a step keeps it until a bath uses it or it's in a save's way.
 - Used water is at least as hot as stated, and a bath never cools it by more than it does on fresh. So
   one that's heated to 80 °C and leaves at 75 is taken to leave at 85 if it's filled at 90. A
   rinse that towels warm from 25 °C to 60 is taken to leave at 60, whether it's filled at 5 or at 60.
