@@ -12,8 +12,17 @@ pub type Minutes = Int where it >= 0
 // Liters a minute.
 pub type Flow = Int where 1 <= it <= max_liters
 
-pub data Tank { name: Text, capacity: Liters, flow: Flow? = none, holds: Water = Water {} }
-  where holds.liters <= capacity
+// The liters that a tank's meter counts at a time. Liters are whole, so a step of 1 allows any
+// amount.
+pub type Step = Int where 1 <= it <= max_liters
+
+pub data Tank {
+  name: Text,
+  capacity: Liters,
+  flow: Flow? = none,
+  step: Step = 1,
+  holds: Water = Water {},
+} where holds.liters <= capacity
 
 // Returns how long it takes to move water into or out of this tank.
 pub fn Tank.minutes_for(self, liters: Liters) -> Minutes {

@@ -37,6 +37,8 @@ pub type Violation =
   | still_busy
   | not_there
   | overflow
+  | part_of_a_step
+  | leaves_dregs
   | beyond_limits
   | unfinished
 
@@ -109,6 +111,17 @@ pub spec fn is_on_schedule(day: Day, transfer: Transfer) -> Bool {
       b < day.baths.size
         and is_between(transfer, day.baths[b].end, machine_at(day, b)?.empty_minutes else 0)
     })
+}
+
+// Whether `transfer`, which is the last of those that are `done`, is a whole number of its tank's
+// steps or runs it dry. If it takes water out, it leaves none or at least a step.
+pub spec fn is_metered(day: Day, done: [Transfer], transfer: Transfer) -> Bool {
+  every t, tank in day.tanks {
+    (if transfer.target == :tank(t) { transfer.liters % tank.step == 0 })
+      and (if transfer.source == :tank(t) and level(day, done, t) != 0 {
+        transfer.liters % tank.step == 0 and level(day, done, t) >= tank.step
+      })
+  }
 }
 
 pub spec fn is_tolerable(fill: Mixture, limits: Quality) -> Bool {
@@ -343,6 +356,15 @@ fn Mill.apply(edit self, transfer: Transfer) {
   @gauges.push(gauges)
 }
 
+// Checks the transfer that has just been applied. Running a tank dry needs no meter.
+fn Mill.check_meter(self, transfer: Transfer) {
+  t = transfer.tank() else return
+  (step, left) = (@day.tanks[t].step, @tanks[t].liters)
+  if transfer.source is :tank(_) and left == 0 { return }
+  if transfer.liters % step != 0 { fail Violation.part_of_a_step }
+  if left < step { fail Violation.leaves_dregs }
+}
+
 pub fn Mill.stored_at_start(self) -> Int { @day.tanks.sum(tank => tank.holds.liters) }
 pub fn Mill.stored(self) -> Int { @tanks.sum(held => held.liters) }
 pub fn Mill.carried_off(self) -> Int { @runs.sum(run => run.fill.liters - run.released) }
@@ -396,6 +418,11 @@ pub fn audit(day: Day, transfers: [Transfer]) -> Mill {
     }
   }
 
+  // The meters can show every amount, and no draw or drain leaves dregs.
+  claim if succeeds {
+    every i, transfer in transfers { is_metered(day, transfers[..i + 1], transfer) }
+  }
+
   // The pumps can keep up, and no tank or machine is in two transfers at once.
   claim if succeeds {
     every transfer in transfers { takes_its_time(day, transfer) }
@@ -423,6 +450,7 @@ pub fn audit(day: Day, transfers: [Transfer]) -> Mill {
     }
 
     mill.apply(transfer)
+    mill.check_meter(transfer)
   }
 
   timing.check(day, transfers)

@@ -126,3 +126,40 @@ test "a machine only reaches the tanks that it's piped to, each way" {
 
   expect audit(day, good_plan()) fails :no_such_pipe
 }
+
+test "a save is a whole number of the tank's steps" {
+  var day = two_baths(), plan = good_plan()
+  _ = plan.remove(5)
+  day.tanks[0].step = 10
+  expect audit(day, plan).stored() == 10
+
+  day.tanks[0].step = each(25, 61)
+  expect audit(day, plan) fails :part_of_a_step
+}
+
+// Draws or drains some of a tank's 1,230 liters, and returns what's left.
+fn left_after(liters: Liters, step: Int, target: Place) -> Int {
+  var day = day_of([5000], [bath(6, 2000)])
+  day.tanks[0].step = step
+  day.tanks[0].holds = Water { liters: 1230, quality: quality(0) }
+  plan = [
+    pour(6, :fresh, :bath(0), if target is :drain { 2000 } else { 2000 - liters }),
+    pour(6, :tank(0), target, liters),
+    pour(7, :bath(0), :drain, 2000),
+  ]
+
+  audit(day, plan).stored()
+}
+
+test "a draw or a drain is a whole number of steps, or runs the tank dry" {
+  target = each(Place.drain, :bath(0))
+  expect left_after(1150, 50, target) == 80
+  expect left_after(1230, each(50, 9000), target) == 0
+  expect left_after(each(30, 1180, 1229), 50, target) fails :part_of_a_step
+}
+
+test "a draw or a drain leaves no dregs" {
+  target = each(Place.drain, :bath(0))
+  expect left_after(1200, 30, target) == 30
+  expect left_after(1200, 50, target) fails :leaves_dregs
+}
