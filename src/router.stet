@@ -6,13 +6,14 @@
 
 import ./blend { Blender, Offer, allowances, cut_to_fit, topped_up }
 import ./day { Bath, Day, Event, Minute, last_minute }
+import ./meter
 import ./mill { Transfer }
 import ./water { Liters, Mixture, Quality, Water, max_liters }
 
 // What one event may do with one tank.
 pub data Choice {
   moves: Liters,               // the most to draw from the tank, or to save in it
-  keeps: Liters = max_liters,  // before a save, the tank is drained down to this
+  keeps: Liters = max_liters,  // before a save, the tank is drained to this or below
 }
 
 // A score is in liters of fresh water saved. Storing costs a little, so that water that nobody will
@@ -185,7 +186,7 @@ fn Router.empty(self, edit job: Job, row: [Choice], edit state: State, emit: fn(
   bath = @day.baths[b]
   for t in job.turn..@day.tanks.size {
     (tank, held) = (@day.tanks[t], state.tanks[t])
-    kept = min(held.liters, row[t].keeps)
+    kept = meter.most_kept(row[t].keeps, held.liters, tank.step)
     wanted = min(min(bath.leaves.liters - job.saved, row[t].moves), tank.capacity - kept)
     if wanted == 0 or not @day.can_save(bath, t) { continue }
 
@@ -193,7 +194,8 @@ fn Router.empty(self, edit job: Job, row: [Choice], edit state: State, emit: fn(
     dumped = held.liters - kept
     draining = tank.minutes_for(dumped)
     at = max(now, state.free_at[t] + draining)
-    liters = min(wanted, tank.liters_between(at, @day.empty_deadline(bath)))
+    in_time = tank.liters_between(at, @day.empty_deadline(bath))
+    liters = meter.whole_steps(min(wanted, in_time), tank.step)
     if liters == 0 { continue }
 
     if dumped > 0 {

@@ -169,3 +169,28 @@ test "a day that's run in pieces gets the same transfers" (seed: Int) {
 
   expect pieces == whole
 }
+
+// A tank of 2,000 liters starts with 1,230, and is offered all 990 that a bath leaves.
+fn save_in_steps(step: Int, keeps: Liters) -> List<Text> {
+  var day = day_of([2000], [bath(1, 990)])
+  day.tanks[0].step = step
+  day.tanks[0].holds = Water { liters: 1230, quality: quality(9) }
+
+  var router = Router(day)
+  choices: List<List<Choice>> = [[Choice { moves: 0 }], [Choice { moves: max_liters, keeps }]]
+  router.transfers(choices)[1..].map(it => "{it.liters} {it.target}")
+}
+
+test "a save is whole steps, and the drain takes the rest" {
+  expect save_in_steps(50, max_liters) == ["750 tank(0)", "240 drain"]
+}
+
+test "a tank is drained by whole steps, and any dregs go too" {
+  expect save_in_steps(50, 1200) == ["50 drain", "800 tank(0)", "190 drain"]
+  expect save_in_steps(50, 80) == ["1150 drain", "950 tank(0)", "40 drain"]
+  expect save_in_steps(50, each(79, 30, 0)) == ["1230 drain", "950 tank(0)", "40 drain"]
+}
+
+test "a tank isn't drained for a save of less than a step" {
+  expect save_in_steps(each(991, 2001), 0) == ["990 drain"]
+}
