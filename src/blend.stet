@@ -2,7 +2,8 @@
 // salt and heat all mix in proportion. Solving it whole finds blends that no tank allows by itself,
 // such as salty clear water with tinted sweet water.
 
-import ./day { Bath }
+import ./day { Bath, Step }
+import ./meter
 import ./water { Liters, Mixture, Quality }
 
 // Water that a tank can spare, what each liter of it is worth in this bath, and how much is taken.
@@ -11,9 +12,13 @@ pub data Offer {
   liters: Liters,
   quality: Quality,
   worth: F64,
+  held: Liters,  // all that's in the tank
+  step: Step = 1,
   most_in_time: Int? = none,  // what its pump could move if it had all of the fill's time
   drawn: Liters = 0,
 }
+
+fn Offer.rounded_down(self, liters: Liters) -> Liters { meter.most_drawn(liters, @held, @step) }
 
 // The bath's volume, and then its limits on color, salt and temperature.
 const limit_count = 4
@@ -147,7 +152,7 @@ pub fn cut_to_fit(edit draws: [Offer], room: Allowances, fresh: Quality) {
       else panic("fresh water is within every bath's limits")
 
     cut = max(excess.ceil_div(costs(draws[worst].quality, fresh)[limit]), 1 << min(rounds / 4, 30))
-    draws[worst].drawn -= min(cut, draws[worst].drawn)
+    draws[worst].drawn = draws[worst].rounded_down(max(draws[worst].drawn - cut, 0))
     rounds += 1
   }
 }
@@ -158,7 +163,9 @@ fn close_gap(edit draws: [Offer], room: Allowances, fresh: Quality) {
   gap = room[0] - draws.sum(draw => Int(draw.drawn))
   if gap == 0 or gap > draws.size { return }
   for index in 0..draws.size {
-    if draws[index].drawn == 0 or draws[index].drawn + gap > draws[index].liters { continue }
+    raised = draws[index].drawn + gap
+    if draws[index].drawn == 0 or raised > draws[index].liters { continue }
+    if draws[index].rounded_down(raised) != raised { continue }
     draws[index].drawn += gap
     if broken_limit(draws, room, fresh) is none { return }
     draws[index].drawn -= gap
@@ -183,7 +190,7 @@ pub fn Blender.choose(
   }
 
   for index, edit offer in offers {
-    liters = @liters_of(index, offer.liters)
+    liters = offer.rounded_down(@liters_of(index, offer.liters))
     offer.drawn = if liters < smallest { 0 } else { liters }
   }
 

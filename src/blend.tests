@@ -1,7 +1,7 @@
 import ./samples { bath, limits, quality }
 
 fn offer(liters: Liters, water: Quality, worth: F64 = 1.0) -> Offer {
-  Offer { tank: 0, liters, quality: water, worth }
+  Offer { tank: 0, liters, quality: water, worth, held: liters }
 }
 
 fn drawn(
@@ -71,6 +71,33 @@ test "a draw that's too small is left out, with what it would have diluted" {
 test "a huge bath with no room at either limit is settled quickly" {
   offers = [offer(10_000_000, quality(1, 999_983)), offer(10_000_000, quality(999_983, 1))]
   _ = drawn(offers, bath(6, 1_000_000_000, limits(499_992, 499_991)), quality(499_992, 499_991))
+}
+
+fn in_steps(step: Step, liters: Liters, water: Quality, worth: F64 = 1.0) -> Offer {
+  Offer { ..offer(liters, water, worth), step }
+}
+
+test "a tank with a step gives whole steps, or all that it holds" {
+  target = bath(6, 2000, limits(10))
+  expect drawn([in_steps(50, 1230, quality(32))], target) == [600]
+  expect drawn([in_steps(each(50, 5000), 1230, quality(1))], target) == [1230]
+}
+
+test "a draw stops a step sooner if its bath can't take the dregs" {
+  tank = [in_steps(50, 1230, quality(10, 10, 30))]
+  expect drawn(tank, bath(6, 1230, limits(10, 10, 30))) == [1230]
+  expect drawn(tank, bath(6, each(1200, 1229), limits(10, 10, 30))) == [1150]
+  expect drawn(tank, bath(6, 2020, each(limits(6, 10), limits(10, 6), limits(10, 10, 26))))
+    == [1150]
+}
+
+test "a draw is cut by whole steps when what diluted it is rounded down" {
+  offers = [in_steps(300, 5000, quality(0, 0)), in_steps(100, 5000, quality(0, 200), 2.0)]
+  expect drawn(offers, bath(6, 1000, limits(0, 100)), quality(0, 100)) == [300, 300]
+}
+
+test "a liter of fresh water isn't made up from a tank that can't measure it" {
+  expect drawn([in_steps(50, 5000, quality(0))], bath(6, 1001)) == [1000]
 }
 
 type Small = Int where 0 <= it <= 9

@@ -3,6 +3,7 @@ import ./mill { Mill, audit }
 import ./water { Water }
 import ./samples {
   bath, day_of, edit_machine, limits, on_machines, quality, random_day, random_day_with_machines,
+  with_random_steps,
 }
 
 fn planned(day: Day) -> Mill { audit(day, plan(day, effort: 2)) }
@@ -176,6 +177,11 @@ test "every plan passes the audit" (seed: Int) {
 
 test "every plan for a day with machines passes the audit" (seed: Int) {
   day = random_day_with_machines(seed, 6)
+  _ = audit(day, plan(day, effort: 1))
+}
+
+test "every plan for a day with steps passes the audit" (seed: Int) {
+  day = with_random_steps(each(random_day(seed, 6), random_day_with_machines(seed, 6)), seed)
   _ = audit(day, plan(day, effort: 1))
 }
 

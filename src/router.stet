@@ -112,13 +112,17 @@ fn Router.choose_draws(edit self, job: Job, row: [Choice], state: State) {
     if @turn_to_draw(bath, tank, quality) < job.turn { continue }
 
     at = max(job.ready, state.free_at[tank])
-    liters = min(wanted, @day.tanks[tank].liters_between(at, @day.fill_deadline(bath)))
+    in_time = @day.tanks[tank].liters_between(at, @day.fill_deadline(bath))
+    step = @day.tanks[tank].step
+    liters = meter.most_drawn(min(wanted, in_time), held.liters, step)
     if liters == 0 { continue }
     @offers.push(Offer {
       tank,
       liters,
       quality,
       worth: worth(quality, bath, @day.fresh),
+      held: held.liters,
+      step,
       most_in_time: @day.tanks[tank].flow.map(
         flow => flow * (@day.fill_deadline(bath) - job.ready)
       ),

@@ -1,7 +1,9 @@
 import random
+import ./day { Tank }
 import ./mill { audit }
 import ./samples {
   bath, day_of, limits, on_machines, quality, random_day, random_day_with_machines,
+  with_random_steps,
 }
 
 test "a save stops at the brim, after draining the tank as far as it's told" {
@@ -76,6 +78,8 @@ fn random_plan(day: Day, seed: Int) -> List<Transfer> {
 test "any choices at all pass the audit" (seed: Int) {
   for day in [random_day(seed, 20), random_day_with_machines(seed, 20)] {
     _ = audit(day, random_plan(day, seed))
+    stepped = with_random_steps(day, seed)
+    _ = audit(stepped, random_plan(stepped, seed))
   }
 }
 
@@ -89,7 +93,8 @@ fn is_held_up(day: Day, plan: [Transfer], transfer: Transfer, minute: Int) -> Bo
 }
 
 test "a bath's transfer begins as soon as its tank and machine are free" (seed: Int) {
-  day = random_day_with_machines(seed, 20)
+  plain = random_day_with_machines(seed, 20)
+  day = if each(false, true) { with_random_steps(plain, seed) } else { plain }
   plan = random_plan(day, seed)
   for index, transfer in plan {
     (place, due) = match (transfer.source, transfer.target) {
@@ -193,4 +198,15 @@ test "a tank is drained by whole steps, and any dregs go too" {
 
 test "a tank isn't drained for a save of less than a step" {
   expect save_in_steps(each(991, 2001), 0) == ["990 drain"]
+}
+
+test "a draw stops a step sooner if there's no minute for the dregs" {
+  minutes = each(3, 4)
+  var day = on_machines(day_of([2000], [bath(1, 2000)]), minutes, 0)
+  holds = Water { liters: 1230, quality: quality(0) }
+  day.tanks[0] = Tank { ..day.tanks[0], flow: 400, step: 50, holds }
+
+  var router = Router(day)
+  expect timetable(router.transfers(router.usual_choices()))
+    == [if minutes == 3 { "60-63 tank(0) 1150 bath(0)" } else { "60-64 tank(0) 1230 bath(0)" }]
 }

@@ -2,7 +2,7 @@
 
 import random
 import ./day { Bath, Day, Machine, Tank }
-import ./water { Liters, Quality, Water }
+import ./water { Liters, Quality, Water, max_liters }
 
 pub fn quality(color: Int, salt: Int = 0, temp: Int = 20) -> Quality {
   Quality { color: color * 1000, salt: salt * 1000, temp: temp * 1000 }
@@ -127,5 +127,16 @@ pub fn random_day_with_machines(seed: Int, most_baths: Int) -> Day {
 
   rng.shuffle(edit day.baths)
   day.machines = machines
+  day
+}
+
+// Gives most tanks a step, from a sliver of the tank to more than it can hold.
+pub fn with_random_steps(take day: Day, seed: Int) -> Day {
+  var rng = random.new(seed +% 2)
+  for edit tank in day.tanks {
+    most = min((2 * tank.capacity).ceil_div(1 << rng.below(7)), max_liters)
+    if rng.chance(0.8) { tank.step = 1 + rng.below(most) }
+  }
+
   day
 }
