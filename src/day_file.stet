@@ -2,7 +2,9 @@
 
 import json { Json }
 import unicode
-import ./day { Bath, Day, Equipment, Flow, Machine, Minute, Minutes, Tank, clock_text, last_minute }
+import ./day {
+  Bath, Day, Equipment, Flow, Machine, Minute, Minutes, Step, Tank, clock_text, last_minute,
+}
 import ./water { Liters, Quality, Water, max_liters }
 
 pub data BadDay { message: Text }
@@ -32,7 +34,7 @@ data DayEntry is Json {
 data FreshEntry { color: Concentration, salt: Concentration, temp: Celsius }
 data WaterEntry { liters: Liters, color: Concentration, salt: Concentration, temp: Celsius }
 data HeldEntry { liters: Liters, color: Leftover, salt: Leftover, temp: Celsius }
-data TankEntry { name: Name, capacity: Volume, flow: Flow?, holds: HeldEntry? }
+data TankEntry { name: Name, capacity: Volume, flow: Flow?, step: Step = 1, holds: HeldEntry? }
 
 data MachineEntry {
   name: Name,
@@ -113,7 +115,7 @@ fn TankEntry.tank(self, has_machines: Bool) -> Tank {
     fail BadDay { message: "tank \"{@name}\": it holds more than its capacity" }
   }
 
-  Tank { name: @name, capacity: @capacity, flow: @flow, holds }
+  Tank { name: @name, capacity: @capacity, flow: @flow, step: @step, holds }
 }
 
 fn MachineEntry.fault(self, problem: Str) -> BadDay {

@@ -177,3 +177,14 @@ test "a flow is 1 to a billion, and only for a day with machines" {
   expect refusal(`"capacity"`, `"flow": 77, "capacity"`)
     == `tank "A": it has a flow, but the day has no machines`
 }
+
+test "a step is 1 to a billion, in a day with or without machines" {
+  step = each(1, 50, 1_000_000_000)
+  source = each(sample, with_machines).replace("500", "500, \"step\": {step}")
+  expect parse(source).tanks[0].step == step
+}
+
+test "any other step is refused" {
+  step = each("0", "-50", "7.5", "1000000001", `"50"`, "true", "null")
+  expect refusal("500", "500, \"step\": {step}").contains("tanks[0].step")
+}
