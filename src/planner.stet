@@ -244,10 +244,10 @@ fn Search.improve(edit self, effort: Int) {
   }
 }
 
-// Pumps make many plans that no one change improves, since a gain needs two baths to give way at
-// once. A short day is quick to search, so it gets several fresh starts.
+// Pumps and steps make many plans that no one change improves, since a gain needs two baths to give
+// way at once. A short day is quick to search, so it gets several fresh starts.
 fn attempts(day: Day) -> Int {
-  if day.tanks.all(tank => tank.flow is none) { return 1 }
+  if day.tanks.all(tank => tank.flow is none and tank.step == 1) { return 1 }
   max(80 / (day.baths.size + 5), 1)
 }
 

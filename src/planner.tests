@@ -1,4 +1,4 @@
-import ./day { Bath, Event }
+import ./day { Bath, Event, Tank }
 import ./mill { Mill, audit }
 import ./water { Water }
 import ./samples {
@@ -140,19 +140,26 @@ test "just enough dark water is mixed in, to the liter" {
   expect liters_saved(day) == 1428 and planned(day).stored() == 0
 }
 
+// Whether water that's taken out is whole steps or runs the tank dry, and leaves no dregs.
+fn may_take(liters: Int, held: Int, step: Int) -> Bool {
+  liters == 0 or liters == held or liters % step == 0 and held - liters >= step
+}
+
 // The most that one tank can save from `hour` on, found by trying every whole amount. It only knows
 // about color, and takes one bath an hour.
-fn most_saved(baths: [Bath], hour: Int, capacity: Int, held: Int, color: Int) -> Int {
+fn most_saved(baths: [Bath], hour: Int, tank: Tank, held: Int, color: Int) -> Int {
   current = baths.get(hour) else return 0
   var most = 0
   for drawn in 0..=min(held, current.liters) {
     if drawn * color > current.limits.color * current.liters { break }
+    if not may_take(drawn, held, tank.step) { continue }
     used = current.leaves.quality.color + (drawn * color).ceil_div(current.liters)
     for kept in 0..=held - drawn {
-      for saved in 0..=min(current.leaves.liters, capacity - kept) {
+      if not may_take(held - drawn - kept, held - drawn, tank.step) { continue }
+      for saved in 0..=min(current.leaves.liters, tank.capacity - kept) by tank.step {
         if saved == 0 and kept < held - drawn { continue }
         mixed = (kept * color + saved * used).ceil_div(max(kept + saved, 1))
-        most = max(most, drawn + most_saved(baths, hour + 1, capacity, kept + saved, mixed))
+        most = max(most, drawn + most_saved(baths, hour + 1, tank, kept + saved, mixed))
       }
     }
   }
@@ -167,7 +174,46 @@ test "on tiny days it saves as much as trying everything does" {
     bath(hour, 1 + rng.below(5), limits(rng.below(8)), quality(rng.below(12)))
   })
 
-  expect liters_saved(day_of([capacity], baths)) == most_saved(baths, 0, capacity, 0, 0)
+  day = day_of([capacity], baths)
+  expect liters_saved(day) == most_saved(baths, 0, day.tanks[0], 0, 0)
+}
+
+test "on tiny days with a step it saves as much as trying everything does" {
+  var rng = random.new(each(0..100))
+  (capacity, step) = (4 + rng.below(9), 2 + rng.below(3))
+  holds = Water { liters: rng.below(capacity + 1), quality: quality(rng.below(12)) }
+  baths = List.filled_by(4, hour => {
+    bath(hour, 3 + rng.below(8), limits(rng.below(8)), quality(rng.below(12)))
+  })
+
+  var day = day_of([capacity], baths)
+  day.tanks[0] = Tank { ..day.tanks[0], step, holds }
+  expect liters_saved(day) == most_saved(baths, 0, day.tanks[0], holds.liters, holds.quality.color)
+}
+
+test "water is saved in the tank whose steps suit a later bath" {
+  var day = day_of([5000, 5000], [bath(6, 2100, leaves: quality(2)), bath(8, 2100, limits(5))])
+  suited = each(0, 1)
+  for t, edit tank in day.tanks {
+    tank.step = if t == suited { 700 } else { 1000 }
+  }
+
+  expect liters_saved(day) == 2100
+}
+
+test "a tank without a step makes up what a hotter one can't measure" {
+  var day = day_of([5000, 5000], [bath(6, 2400, heat_to: 90)])
+  day.tanks[0].step = 1000
+  day.tanks[0].holds = Water { liters: 5000, quality: quality(0, 0, 70) }
+  day.tanks[1].holds = Water { liters: 5000, quality: quality(0) }
+  expect planned(day).tanks.map(held => held.liters) == [3000, 4600]
+}
+
+test "a bath is filled from a tank that starts with an odd amount" {
+  var day = day_of([5000], [bath(6, 4000, leaves: quality(2)), bath(8, 3000, limits(5))])
+  day.tanks[0].step = 500
+  day.tanks[0].holds = Water { liters: 1230, quality: quality(1) }
+  expect liters_saved(day) == 3000
 }
 
 test "every plan passes the audit" (seed: Int) {
@@ -224,6 +270,8 @@ fn most_pumped(day: Day, events: [Event], held: Int, free_at: Int) -> Int {
   for liters in 250..=min(room, day.baths[event.bath].liters) by 250 {
     until = max(event.at, free_at) + liters.ceil_div(tank.flow else panic("it has a flow"))
     if until > deadline { break }
+    is_metered = if is_fill { may_take(liters, held, tank.step) } else { liters % tank.step == 0 }
+    if not is_metered { continue }
     most = max(
       most,
       if is_fill {
@@ -237,8 +285,8 @@ fn most_pumped(day: Day, events: [Event], held: Int, free_at: Int) -> Int {
   most
 }
 
-test "on tiny days with a pump it saves as much as trying everything does" {
-  var rng = random.new(each(0..300))
+fn tiny_day_with_pump(seed: Int) -> Day {
+  var rng = random.new(seed)
   baths = List.filled_by(4, _ => {
     start = 10 * rng.below(2) + rng.below(4)
     Bath { ..bath(0, 250 * (1 + rng.below(8)), leaves: quality(0)), start, end: start + 8 }
@@ -253,6 +301,17 @@ test "on tiny days with a pump it saves as much as trying everything does" {
     })
   }
 
+  day
+}
+
+test "on tiny days with a pump it saves as much as trying everything does" {
+  day = tiny_day_with_pump(each(0..300))
+  expect liters_saved(day) == most_pumped(day, day.events(), 0, 0)
+}
+
+test "on tiny days with a pump and a step it saves as much as trying everything does" {
+  var day = tiny_day_with_pump(each(0..50))
+  day.tanks[0].step = each(500, 750)
   expect liters_saved(day) == most_pumped(day, day.events(), 0, 0)
 }
 
