@@ -1,6 +1,7 @@
-"""Prints a made-up day for a towel mill: make_day.py MACHINES TANKS SEED [FLOW].
+"""Prints a made-up day for a towel mill: make_day.py MACHINES TANKS SEED [FLOW [STEP]].
 
-With a flow, the day lists its machines, and each tank pumps that many liters a minute.
+With a flow, the day lists its machines, and each tank pumps that many liters a minute. 0 is no flow.
+With a step, each tank's meter counts that many liters at a time.
 """
 import json
 import random
@@ -52,7 +53,7 @@ def machine_baths(machine, rng):
         minute += 30
 
 
-machines, tanks, seed, *flow = map(int, sys.argv[1:])
+machines, tanks, seed, flow, step = map(int, (sys.argv[1:] + [0, 0])[:5])
 rng = random.Random(seed)
 day = {
     "fresh": {"color": 1, "salt": 400, "temp": 25},
@@ -62,7 +63,10 @@ day = {
 if flow:
     day["machines"] = [{"name": f"Jet {m + 1}", "fill_minutes": 8, "empty_minutes": 5} for m in range(machines)]
     for tank in day["tanks"]:
-        tank["flow"] = flow[0]
+        tank["flow"] = flow
     for bath in day["baths"]:
         bath["machine"] = bath["name"].split(" lot ")[0]
+if step:
+    for tank in day["tanks"]:
+        tank["step"] = step
 print(json.dumps(day))

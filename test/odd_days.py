@@ -3,6 +3,7 @@
 
 Each day is run twice. The second time, its tanks start as the first report says that they're left.
 It's then moved onto machines and run again, and one of its sheets is compared with that plan.
+Last, its tanks are given steps, and it's run once more. Every other day loses its machines for that.
 """
 import collections
 import json
@@ -88,6 +89,21 @@ def add_machines(day, rng):
     rng.shuffle(day["baths"])
 
 
+def add_steps(day, rng):
+    """Has tanks with and without a step, and steps of more than a tank holds or can hold."""
+    for tank in day["tanks"]:
+        if rng.random() < 0.8:
+            tank["step"] = rng.choice([1, 10**9, tank["capacity"]] + [rng.randint(1, tank["capacity"] // 4 + 2)] * 7)
+
+
+def remove_machines(day):
+    del day["machines"]
+    for tank in day["tanks"]:
+        tank.pop("flow", None)
+    for bath in day["baths"]:
+        del bath["machine"]
+
+
 def planned(day):
     """Returns the day's report, once it has been replayed."""
     source = json.dumps(day)
@@ -109,6 +125,12 @@ def planned(day):
     lines = replay.lines_of(day, run.stdout)
     seen["a wait for a tank"] += replay.check_timing(day, lines) > 0
     seen["a tank that takes time to drain"] += any(line.until > line.at and not line.machine for line in lines)
+
+    steps = {tank["name"]: tank["step"] for tank in day["tanks"] if tank.get("step", 1) > 1}
+    odd_targets = [line.target for line in lines if line.liters % steps.get(line.source, 1)]
+    seen["a save in steps"] += any(line.target in steps for line in lines)
+    seen["a draw that takes the dregs"] += any(target != "drain" for target in odd_targets)
+    seen["a drain that takes the dregs"] += "drain" in odd_targets
     return run.stdout
 
 
@@ -135,6 +157,11 @@ for seed in range(int(sys.argv[1]) if sys.argv[1:] else 150):
     name = rng.choice(day["machines"] + day["tanks"])["name"]
     command = [os.environ["PROGRAM"], "--sheet", name.upper(), "-"]
     replay.check_sheet(name, subprocess.check_output(command, input=json.dumps(day), encoding="utf-8"), planned(day))
+
+    add_steps(day, rng)
+    if seed % 2:
+        remove_machines(day)
+    planned(day)
 
 # The days have to go on reaching the cases that they're here for.
 print(dict(seen))

@@ -147,6 +147,7 @@ class Mill:
         self.fresh, self.rounding = day["fresh"], rounding
         self.baths = {bath["name"]: bath for bath in day["baths"]}
         self.capacities = {tank["name"]: tank["capacity"] for tank in day["tanks"]}
+        self.steps = {tank["name"]: tank["step"] for tank in day["tanks"] if "step" in tank}
         self.tanks = {tank["name"]: Vessel(tank.get("holds")) for tank in day["tanks"]}
         self.fills = {name: Vessel() for name in self.baths}
         self.released = dict.fromkeys(self.baths, 0)
@@ -178,6 +179,9 @@ class Mill:
             assert target not in self.tanks, line
             self.tanks[source].liters -= liters
             assert 0 <= self.tanks[source].liters == number(notes.pop(0)), line
+            if source in self.steps and self.tanks[source].liters > 0:
+                assert liters % self.steps[source] == 0, f"the meter can't show this: {line}"
+                assert self.tanks[source].liters >= self.steps[source], f"this leaves dregs: {line}"
             quality = self.tanks[source].quality
         else:
             bath, fill = self.baths[source], self.fills[source]
@@ -191,6 +195,7 @@ class Mill:
         if target == "drain":
             self.drained += liters
         elif target in self.tanks:
+            assert target not in self.steps or liters % self.steps[target] == 0, f"the meter can't show this: {line}"
             tank = self.tanks[target]
             tank.add(liters, quality)
             tank.quality = self.rounding(tank.quality)
