@@ -137,6 +137,7 @@ fn Router.choose_draws(edit self, job: Job, row: [Choice], state: State) {
 
   // The later draws may not be there when their turn comes, so these can't rely on them.
   slow = @offers.find_where(draw => @day.tanks[draw.tank].flow is not none) else return
+  if slow + 1 == @offers.size { return }
   @offers.truncate(slow + 1)
   cut_to_fit(edit @offers, room, @day.fresh)
   @offers.retain(draw => draw.drawn > 0)
