@@ -58,13 +58,26 @@ minute. Fresh water and a bath's draining take no time, and cover what can't be 
 may be drained ahead of the bath that needs it. That line has no machine, so **it's only on the tank's
 sheet.**
 
+## Meters that count in steps
+Give a tank a `step`, such as 50, if its meter counts that many liters at a time. Each transfer into or
+out of it, draining included, is then a whole number of steps, or runs the tank dry, which needs no
+meter: its "Tank after" is 0. Fresh water makes up the rest of a fill and the drain takes the rest of an
+emptying, so those lines may be any amount.
+
+A tank may start with any amount, but no draw or drain leaves it with less than a step. From 1,230 L in
+steps of 50, a bath gets all 1,230, or 1,150 at most. It stops at 1,150 if the whole would put it beyond
+a limit, overfill it or take too long. Nothing is saved in a tank whose step is larger than its capacity.
+
+Steps of 50 L cost a six-jet day about half a point of its saving, such as 54.4% in place of 55.1%, and
+no more time. Steps of 500 L cost it about six points.
+
 ## The day's file
 It's JSON, as in [examples/morning.json](examples/morning.json). `-` reads it from standard input.
 
 | Field | Meaning |
 |-|-|
 | `fresh` | The `color`, `salt` and `temp` of the fresh water |
-| `tanks` | Each has a `name` and a `capacity` in liters. If it doesn't start empty, `holds` gives its `liters`, `color`, `salt` and `temp`. In a day with machines, it may have a `flow`, in whole liters a minute. Without one, its transfers take no time |
+| `tanks` | Each has a `name` and a `capacity` in liters. If it doesn't start empty, `holds` gives its `liters`, `color`, `salt` and `temp`. In a day with machines, it may have a `flow`, in whole liters a minute. Without one, its transfers take no time. In any day, it may have a `step`, in whole liters from 1 to a billion. Without one, it moves any amount |
 | `machines` | Optional. Each has a `name`, and the whole `fill_minutes` and `empty_minutes` that its baths get. `draws_from` and `saves_to` name the tanks that it's piped to. A missing list means every tank, and an empty one none |
 | `baths` | Each has the fields below. They may be in any order, and may overlap, but not on one machine |
 | `name` | What the operators call it. No two baths, tanks or machines share a name |
@@ -94,6 +107,9 @@ isn't always the best possible. The same file always gives the same plan. A day 
 tanks takes about 5 seconds, and one of 1,660 baths and six tanks about 50. Pumps roughly double that,
 and a six-jet day with pumps takes about 3 seconds.
 
+Amounts are rounded to their tanks' steps before a plan is scored, so the search chooses with the steps
+in view.
+
 With pumps, baths get each tank in the order that they ask for it. A fill is blended one pump at a
 time, and never counts on a later tank to dilute it more than fresh water would.
 
@@ -118,6 +134,8 @@ whole.
 - Each transfer takes just the minutes that its tank's flow calls for, and no tank or machine is in two
   at once. No water leaves a tank or a bath until what earlier lines brought there has finished arriving.
 - After every transfer, no tank is over its capacity or has given more than it held.
+- Every transfer into or out of a tank with a `step` is a whole number of steps, or runs that tank dry.
+  A draw or a drain leaves it dry, or with at least one step.
 - All reuse goes through a tank. Tanks are only filled from baths, and fresh water only goes to baths.
 - There's one row of instructions for each transfer, in order, with its time, liters and places, and
   the level that the transfers so far leave in its tank. In a day with machines, it also has its end
@@ -141,15 +159,17 @@ mixture, the heating, the percentages, the balance and the tanks' leftovers, the
   machine at once.
 - That `--sheet` picks the machine or tank that's named, and the sheet's title.
 - Writing those numbers as text, and laying out the page. A separate script (test/replay.py) carries out
-  whole printed days, and checks every figure to its last digit. It gets six ordinary days, three of
-  them with pumps, and 150 small, odd ones, with `max_temp`, names in Urdu and tanks that start with
-  water. Each odd day is run again from its own printed leftovers, and then on machines, with a sheet.
+  whole printed days, and checks every figure to its last digit. It gets eight ordinary days, four of
+  them with pumps and two with steps, and 150 small, odd ones, with `max_temp`, names in Urdu and tanks
+  that start with water. Each odd day is run again from its own printed leftovers, then on machines,
+  with a sheet, and then with steps.
+- That a day with no `step` prints as it did before there were steps.
 - The order of a fill's lines, of an emptying's, and of those within a minute.
 - That a bath's transfer begins as soon as its tank and machine are free.
 - That a bath is within its limits while it fills too, unless it blends two or more tanks that are each
   beyond them.
 - That the planner's plans always pass the audit, so that a valid day gets its instructions.
-- How good the plans are. Tiny days, with and without a pump, are compared with an exhaustive search,
-  and days with long waits (test/long_waits.py) with their known best. The ordinary days have floors on
-  the water and the heat that they save. So does a day of 1,661 baths, in slow/large_day.sh, which is
-  run by hand.
+- How good the plans are. Tiny days, with and without a pump or a step, are compared with an exhaustive
+  search, and days with long waits (test/long_waits.py) with their known best. The ordinary days have
+  floors on the water and the heat that they save. So does a day of 1,661 baths, in slow/large_day.sh,
+  which is run by hand.
