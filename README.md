@@ -116,17 +116,18 @@ time, and never counts on a later tank to dilute it more than fresh water would.
 ## What's proved, and what's tested
 **Checked on every run.** The search isn't proved. Its plan goes through an audit (src/mill.stet), and
 the program stops without instructions if that fails. It's proved that only an audited plan is written
-up, and that a run which plans a day and exits with 0 has printed that write-up, or a sheet of it,
-whole.
+up, and that a run which plans a day and exits with 0 has printed the whole of its report or sheet.
+It isn't proved that a valid day gets a plan, or that the plan saves any water. REVIEWS.md has a valid
+day that stops with exit code 101, and another whose plan leaves clean water unused.
 
 **Proved of any plan that passes the audit,** for the day as it was read:
 
 - Fresh water in, with any that the tanks began with, equals water drained, carried off or still
   stored, to the liter. The totals are those of the transfers, and the towels carry off just what the
   day's file says.
-- The mixture that the transfers deliver to a bath is within its limits on color, salt and temperature.
-  That follows the water through every earlier tank and bath, both as the program rounds it
-  (src/contents.stet) and in exact fractions (src/unrounded.stet).
+- Once a bath is full, its water is within its limits on color, salt and temperature. That follows the
+  water through every earlier tank and bath, both as the program rounds it (src/contents.stet) and in
+  exact fractions (src/unrounded.stet).
 - Transfers are in order of time. A bath takes exactly its liters, between its start and `fill_minutes`
   later, and releases exactly what it leaves, between its end and `empty_minutes` later. Without
   machines, that's at its start and at its end.
@@ -143,32 +144,35 @@ whole.
 - A sheet has exactly the whole plan's rows for its machine or tank, in order.
 - The fresh water in the savings is that of the transfers, and the liters saved are just those that
   tanks gave to baths.
-- The heating is what the baths need from the temperatures that the transfers deliver, to the nearest
-  0.1 kWh. Those temperatures are rounded up to a thousandth of a degree at each mixing.
-- A bath that's run on fresh water leaves just what the day's file says. On any water, it's never taken
-  to cool that by more than it does on fresh, or to leave it hotter than both the stated temperature
-  and its fill.
+- The heating is what takes each bath from the temperature of its fill to its `heat_to`, in total to
+  the nearest 0.1 kWh. Temperatures are rounded up to a thousandth of a degree at each mixing.
+- A bath that's run on fresh water leaves just what the day's file says. On reused water, the plan
+  never counts on it to cool that water more than it cools fresh. Nor is it taken to leave water hotter
+  than its `leaves` says, unless it was filled at least that hot.
 
-**Where the proofs stop.** They take the rules for mixing and for used water in NOTES.md as given, and
-can't show that a real mill follows them. They end at the cells of the two tables. For a bath's
-mixture, the heating, the percentages, the balance and the tanks' leftovers, they end at the numbers.
+**Where the proofs stop.** They assume the rules for mixing and for used water in NOTES.md: tanks are
+well stirred, never cool and are clean once emptied, and a rinse leaves no hotter than those rules say.
+A real mill may differ, and a bath could then get water that's beyond its limits.
+
+They also stop short of the printed page. The figures and rows above are proved, but putting them on
+the page under the right headings is only tested. So is printing a bath's mixture, the heating, the
+percentages, the balance and the tanks' leftovers, though the numbers behind those are proved.
 
 **Only tested:**
 
-- Reading the file, with its defaults and refusals. Those are what keep two baths from being in one
-  machine at once.
+- Reading the file, with its defaults, such as `max_temp`, and its refusals. Only a refusal keeps two
+  baths from being in one machine at once.
 - That `--sheet` picks the machine or tank that's named, and the sheet's title.
-- Writing those numbers as text, and laying out the page. A separate script (test/replay.py) carries out
-  whole printed days, and checks every figure to its last digit. It gets eight ordinary days, four of
-  them with pumps and two with steps, and 150 small, odd ones, with `max_temp`, names in Urdu and tanks
-  that start with water. Each odd day is run again from its own printed leftovers, then on machines,
-  with a sheet, and then with steps.
+- The printed page. A separate script (test/replay.py) carries out whole printed days, and checks every
+  figure to its last digit. It gets eight ordinary days, four of them with pumps and two with steps,
+  and 150 small, odd ones, with `max_temp`, names in Urdu and tanks that start with water. Each odd day
+  is run again from its own printed leftovers, then on machines, with a sheet, and then with steps.
 - That a day with no `step` prints as it did before there were steps.
 - The order of a fill's lines, of an emptying's, and of those within a minute.
 - That a bath's transfer begins as soon as its tank and machine are free.
 - That a bath is within its limits while it fills too, unless it blends two or more tanks that are each
   beyond them.
-- That the planner's plans always pass the audit, so that a valid day gets its instructions.
+- That the search finishes and its plan passes the audit, so that a valid day gets its instructions.
 - How good the plans are. Tiny days, with and without a pump or a step, are compared with an exhaustive
   search, and days with long waits (test/long_waits.py) with their known best. The ordinary days have
   floors on the water and the heat that they save. So does a day of 1,661 baths, in slow/large_day.sh,
