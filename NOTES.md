@@ -9,7 +9,7 @@
 ## Rules that must always hold
 1. Fresh water in, with any that the tanks began with, equals water drained, carried off or still
    stored, to the liter.
-2. No bath receives a mixture beyond any of its limits.
+2. After every line of its fill, what a bath holds is within all of its limits.
 3. Water is never used before it is released, or drawn before it has finished arriving.
 4. No tank overflows, or gives water that it doesn't hold.
 5. The schedule is fixed: every bath gets all its water between its start and `fill_minutes` later,
@@ -31,8 +31,6 @@
   Ends come before starts of the same minute, so that water can be used at once.
 - A bath gets its fresh water first, then tanks that are within its limits, and then the others. Each
   tank is judged by what it holds when it's drawn, so one that's refilled meanwhile may be drawn twice.
-- A bath's limits also hold after each line of its fill, unless it blends two or more tanks that are
-  each beyond them, such as salty clear water with tinted sweet water.
 - An emptying saves first, in the order of the file's tanks, and drains last.
 - A bath's transfer begins as soon as the bath's previous line has ended and its tank is free.
 - Tanks are first come, first served, and none is kept idle for a bath. A bath asks for a tank once its

@@ -130,6 +130,18 @@ pub spec fn is_tolerable(fill: Mixture, limits: Quality) -> Bool {
     and fill.heat <= limits.temp * fill.liters
 }
 
+// Whether all that the transfers have brought to each bath is within each of its limits, full or
+// not. That's so of the water as it's rounded, and as it would really mix.
+pub spec fn are_baths_within_limits(day: Day, log: [Transfer]) -> Bool {
+  every b, bath in day.baths {
+    every measure: Measure {
+      most = inflow(log, :bath(b)) * reading(bath.limits, measure)
+      delivered(day, log, b, measure) <= most
+        and is_at_most(exactly_delivered(day, log, b, measure), most)
+    }
+  }
+}
+
 // All that a bath has been given so far, and how much it has given up.
 pub data Run { fill: Mixture = Mixture {}, released: Liters = 0 }
 
@@ -195,9 +207,7 @@ pub type Mill {
   claim every i, transfer in @log { are_gauges_after(@gauges[i], @day, @log[..i + 1], transfer) }
 
   claim every t, held in @tanks { held.liters <= @day.tanks[t].capacity }
-  claim every b, run in @runs {
-    if run.fill.liters == @day.baths[b].liters { is_tolerable(run.fill, @day.baths[b].limits) }
-  }
+  claim every b, run in @runs { is_tolerable(run.fill, @day.baths[b].limits) }
 
   claim every transfer in @log { is_piped(@day, transfer) }
   claim every transfer in @log { is_on_schedule(@day, transfer) }
@@ -321,8 +331,8 @@ fn Mill.apply(edit self, transfer: Transfer) {
 
       if @runs[b].fill.liters + liters > bath.liters { fail Violation.overflow }
       fill = @runs[b].fill.plus(liters, quality)
+      if not fill.is_within(bath.limits) { fail Violation.beyond_limits }
       if fill.liters == bath.liters {
-        if not fill.is_within(bath.limits) { fail Violation.beyond_limits }
         mixture = fill.quality()
         proof contents.mixture_rounds_one_way(fill, mixture)
         prove is_fill_of(mixture, @day, @log + [transfer], b)
@@ -369,6 +379,28 @@ pub fn Mill.stored_at_start(self) -> Int { @day.tanks.sum(tank => tank.holds.lit
 pub fn Mill.stored(self) -> Int { @tanks.sum(held => held.liters) }
 pub fn Mill.carried_off(self) -> Int { @runs.sum(run => run.fill.liters - run.released) }
 
+// The mill only keeps rounded figures, but rounding never hides any of what's in the water.
+proof fn baths_are_within_limits(mill: Mill) {
+  claim are_baths_within_limits(mill.day, mill.log)
+
+  (day, log) = (mill.day, mill.log)
+  prove every b, bath in day.baths {
+    every measure: Measure {
+      is_at_most(
+        exactly_delivered(day, log, b, measure),
+        inflow(log, :bath(b)) * reading(bath.limits, measure),
+      )
+    }
+  } by {
+    unrounded.delivery_is_not_understated(day, log, b, measure)
+    unrounded.bound_loosened(
+      exactly_delivered(day, log, b, measure),
+      delivered(day, log, b, measure),
+      inflow(log, :bath(b)) * reading(bath.limits, measure),
+    )
+  }
+}
+
 // Returns the mill at the end of the day, or fails with the first rule that the transfers break.
 pub fn audit(day: Day, transfers: [Transfer]) -> Mill {
   claim if succeeds { result.day == day and result.log == transfers }
@@ -390,25 +422,9 @@ pub fn audit(day: Day, transfers: [Transfer]) -> Mill {
     }
   }
 
-  // What the transfers deliver to a bath is within each of its limits.
+  // No shade is spoiled: after every line, each bath is within its limits.
   claim if succeeds {
-    every b, bath in day.baths {
-      every measure: Measure {
-        delivered(day, transfers, b, measure) <= bath.liters * reading(bath.limits, measure)
-      }
-    }
-  }
-
-  // No shade is spoiled by rounding: that's also so of the water as it would really mix.
-  claim if succeeds {
-    every b, bath in day.baths {
-      every measure: Measure {
-        is_at_most(
-          exactly_delivered(day, transfers, b, measure),
-          bath.liters * reading(bath.limits, measure),
-        )
-      }
-    }
+    every done in 0..=transfers.size { are_baths_within_limits(day, transfers[..done]) }
   }
 
   // An operator who stops at any line finds no tank overflowing or overdrawn.
@@ -449,8 +465,11 @@ pub fn audit(day: Day, transfers: [Transfer]) -> Mill {
       every t, tank in day.tanks { 0 <= level(day, transfers[..done], t) <= tank.capacity }
     }
 
+    invariant every done in 0..=at { are_baths_within_limits(day, transfers[..done]) }
+
     mill.apply(transfer)
     mill.check_meter(transfer)
+    proof baths_are_within_limits(mill)
   }
 
   timing.check(day, transfers)
@@ -469,22 +488,6 @@ pub fn audit(day: Day, transfers: [Transfer]) -> Mill {
     if run.fill.liters != bath.liters or run.released != bath.leaves.liters {
       fail Violation.unfinished
     }
-  }
-
-  prove every b, bath in day.baths {
-    every measure: Measure {
-      is_at_most(
-        exactly_delivered(day, transfers, b, measure),
-        bath.liters * reading(bath.limits, measure),
-      )
-    }
-  } by {
-    unrounded.delivery_is_not_understated(day, transfers, b, measure)
-    unrounded.bound_loosened(
-      exactly_delivered(day, transfers, b, measure),
-      delivered(day, transfers, b, measure),
-      bath.liters * reading(bath.limits, measure),
-    )
   }
 
   mill

@@ -48,6 +48,15 @@ test "each limit is enforced" {
   expect audit(day, good_plan()) fails :beyond_limits
 }
 
+test "each limit is enforced partway through a fill too" {
+  var plan = good_plan()
+  plan.swap(3, 4)
+  day = two_baths(each(limits(9, 100, 60), limits(10, 99, 60), limits(10, 100, 59)))
+  expect audit(day, good_plan()) succeeds
+  expect audit(day, plan) fails :beyond_limits
+  expect audit(two_baths(limits(10, 100, 60)), plan) succeeds
+}
+
 test "hot water isn't cooled by passing through a bath that has a heater" {
   wash = bath(6, 100, leaves: quality(0, 0, 40), heat_to: 40)
   var day = day_of([100], [wash, bath(8, 100, limits(0, 0, 40))])

@@ -270,13 +270,12 @@ def replay(source, report):
     for name, fill in mill.fills.items():
         assert mill.shown[name] == {m: shortened(fill.quality[m]) for m in MEASURES}, name
 
-    # A bath is within its limits after every line, unless it blends waters that are each beyond them.
+    # A bath is within its limits after every line.
     for name, pours in mill.pours.items():
         limits = limits_of(mill.baths[name], mill.fresh)
         beyond = [not is_within(water, limits) for water, _ in pours]
         assert beyond == sorted(beyond), f"{name} should draw first on what it could take neat"
-        if sum(beyond) < 2:
-            assert all(is_within(held, limits) for _, held in pours), f"{name} is beyond its limits partway"
+        assert all(is_within(held, limits) for _, held in pours), f"{name} is beyond its limits partway"
 
     demand = sum(bath["liters"] for bath in day["baths"])
     totals = [mill.drained, demand - sum(mill.released.values()), mill.stored()]
