@@ -92,13 +92,12 @@ It's JSON, as in [examples/morning.json](examples/morning.json). `-` reads it fr
 Liters are whole, temperatures are in °C, and other figures may have three decimal places. Color and
 salt can be in any units that mix in proportion, such as Pt-Co and mg/L. **Plans go right up to the
 limits, so put your margin of safety in them.** Tanks are taken to be well stirred and to keep their
-heat, so the heating saved is a best case. Two more things need a margin:
+heat, so the heating saved is a best case. A bath is within its limits after every line of its fill, and
+not only once it's full, so keep to the order of the lines. Fresh water goes in first.
 
-- **Limits apply to the complete fill.** A bath that blends two or more tanks can be beyond them while
-  it's filling, which matters if the towels are already in it.
-- **A rinse that's filled warm may leave hotter than planned.** One that hot towels warm from 25 °C to
-  60 is taken to leave at 60 even if it's filled at 60. It may really reach 80, and take a later bath
-  past its `max_temp`.
+**A rinse that's filled warm may leave hotter than planned,** so that needs a margin too. One that hot
+towels warm from 25 °C to 60 is taken to leave at 60 even if it's filled at 60. It may really reach 80,
+and take a later bath past its `max_temp`.
 
 ## How it plans
 A search chooses what goes into each tank and when to drain one, and a small linear program finds each
@@ -111,7 +110,7 @@ Amounts are rounded to their tanks' steps before a plan is scored, so the search
 in view.
 
 With pumps, baths get each tank in the order that they ask for it. A fill is blended one pump at a
-time, and never counts on a later tank to dilute it more than fresh water would.
+time, and never counts on a later tank to dilute it.
 
 ## What's proved, and what's tested
 **Checked on every run.** The search isn't proved. Its plan goes through an audit (src/mill.stet), and
@@ -125,9 +124,9 @@ day that stops with exit code 101, and another whose plan leaves clean water unu
 - Fresh water in, with any that the tanks began with, equals water drained, carried off or still
   stored, to the liter. The totals are those of the transfers, and the towels carry off just what the
   day's file says.
-- Once a bath is full, its water is within its limits on color, salt and temperature. That follows the
-  water through every earlier tank and bath, both as the program rounds it (src/contents.stet) and in
-  exact fractions (src/unrounded.stet).
+- After every line of its fill, what a bath holds is within its limits on color, salt and temperature.
+  That follows the water through every earlier tank and bath, both as the program rounds it
+  (src/contents.stet) and in exact fractions (src/unrounded.stet).
 - Transfers are in order of time. A bath takes exactly its liters, between its start and `fill_minutes`
   later, and releases exactly what it leaves, between its end and `empty_minutes` later. Without
   machines, that's at its start and at its end.
@@ -167,11 +166,8 @@ percentages, the balance and the tanks' leftovers, though the numbers behind tho
   figure to its last digit. It gets eight ordinary days, four of them with pumps and two with steps,
   and 150 small, odd ones, with `max_temp`, names in Urdu and tanks that start with water. Each odd day
   is run again from its own printed leftovers, then on machines, with a sheet, and then with steps.
-- That a day with no `step` prints as it did before there were steps.
 - The order of a fill's lines, of an emptying's, and of those within a minute.
 - That a bath's transfer begins as soon as its tank and machine are free.
-- That a bath is within its limits while it fills too, unless it blends two or more tanks that are each
-  beyond them.
 - That the search finishes and its plan passes the audit, so that a valid day gets its instructions.
 - How good the plans are. Tiny days, with and without a pump or a step, are compared with an exhaustive
   search, and days with long waits (test/long_waits.py) with their known best. The ordinary days have

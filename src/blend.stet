@@ -1,7 +1,11 @@
 // Chooses how much one bath should draw from each tank. That's a small linear program, since color,
 // salt and heat all mix in proportion. Solving it whole finds blends that no tank allows by itself,
 // such as salty clear water with tinted sweet water.
+//
+// The bath has to be within its limits after every line. Fresh water goes in first, so each liter
+// that's drawn later leaves one liter less of it to dilute the earlier lines.
 
+import arrays
 import ./day { Bath, Step }
 import ./meter
 import ./water { Liters, Mixture, Quality }
@@ -20,32 +24,87 @@ pub data Offer {
 
 fn Offer.rounded_down(self, liters: Liters) -> Liters { meter.most_drawn(liters, @held, @step) }
 
-// The bath's volume, and then its limits on color, salt and temperature.
-const limit_count = 4
+// Color, salt and temperature.
+const limit_count = 3
 
 const tolerance = 1e-9
 
+type Amounts = [Int; limit_count]
+
 // What a liter of this water uses up of each limit, in place of a liter of fresh water.
-fn costs(quality: Quality, fresh: Quality) -> [Int; limit_count] {
-  [1, quality.color - fresh.color, quality.salt - fresh.salt, quality.temp - fresh.temp]
+fn costs(quality: Quality, fresh: Quality) -> Amounts {
+  [quality.color - fresh.color, quality.salt - fresh.salt, quality.temp - fresh.temp]
 }
 
-pub type Allowances = [Int; limit_count]
-
-// How far a bath would be from each limit, if fresh water made up what it has `drawn` from tanks.
-pub fn allowances(bath: Bath, drawn: Mixture, fresh: Quality) -> Allowances {
-  (liters, limits, fill) = (bath.liters, bath.limits, topped_up(drawn, bath, fresh))
+// How far water is beyond each limit, in liters times a level.
+fn excesses(mixture: Mixture, limits: Quality) -> Amounts {
   [
-    liters - drawn.liters,
-    liters * limits.color - fill.color,
-    liters * limits.salt - fill.salt,
-    liters * limits.temp - fill.heat,
+    mixture.color - mixture.liters * limits.color,
+    mixture.salt - mixture.liters * limits.salt,
+    mixture.heat - mixture.liters * limits.temp,
   ]
 }
 
-// A simplex tableau. It has a column for each offer and then one of right-hand sides, and a row for
-// each limit, one for each offer's size, one for the fill's time if pumps have to share it, and
-// then the objective. The search solves millions of these, so one Blender's memory serves them all.
+// What a bath has drawn from tanks so far.
+pub data Fill {
+  drawn: Mixture = Mixture {},
+  least_fresh: Int = 0,  // what has to go in ahead of those lines, to keep each within the limits
+}
+
+pub fn Fill.after(self, draw: Offer, limits: Quality, fresh: Quality) -> Fill {
+  (drawn, margins) = (@drawn.plus(draw.drawn, draw.quality), costs(limits, fresh))
+  var least_fresh = @least_fresh
+  for limit, excess in excesses(drawn, limits) {
+    if excess > 0 {
+      least_fresh = max(least_fresh, excess.ceil_div(margins[limit]))
+    }
+  }
+
+  Fill { drawn, least_fresh }
+}
+
+// Returns what the bath holds once fresh water has made up the rest.
+pub fn Fill.topped_up(self, bath: Bath, fresh: Quality) -> Mixture {
+  @drawn.plus(bath.liters - @drawn.liters, fresh)
+}
+
+// What more a bath can take.
+type Room {
+  fresh: Quality,
+  margins: Amounts,  // how far a liter of fresh water is from each limit
+  liters: Int,
+  allowances: Amounts,  // how far the bath would be from each, if it drew no more
+}
+
+fn Room.new(bath: Bath, fill: Fill, fresh: Quality) -> Room {
+  Room {
+    fresh,
+    margins: costs(bath.limits, fresh),
+    liters: bath.liters - fill.drawn.liters - fill.least_fresh,
+    allowances: arrays.map(excesses(fill.topped_up(bath, fresh), bath.limits), excess => -excess),
+  }
+}
+
+// Returns how many more liters one of these draws could take, with every line still within the
+// limits. That's in exact arithmetic, and they have to be within them now.
+fn Room.to_raise(self, draws: [Offer], index: Size) -> Int {
+  (total, own) = (draws.sum(draw => Int(draw.drawn)), costs(draws[index].quality, @fresh))
+  var most = @liters - total
+  for limit, margin in @margins {
+    var left = @allowances[limit] - total * margin
+    for line, draw in draws {
+      left += draw.drawn * (margin - costs(draw.quality, @fresh)[limit])
+      cost = if line < index { margin } else { own[limit] }
+      if most * cost > left { most = left / cost }
+    }
+  }
+
+  most
+}
+
+// A simplex tableau. It has a column for each offer and then one of right-hand sides. Its rows are
+// for the bath's volume, its limits, each offer's size, the fill's time if pumps have to share it,
+// and then the objective. The search solves millions of these, so one Blender's memory serves all.
 pub type Blender {
   cells: List<F64> = [],
   column_variables: List<Int> = [],  // Offers' liters are numbered first, and then slacks.
@@ -54,30 +113,39 @@ pub type Blender {
 
 pub fn Blender.new() -> Blender { Blender {} }
 
-fn Blender.set_up(edit self, offers: [Offer], room: Allowances, fresh: Quality) {
-  time_rows = if offers.count(offer => offer.most_in_time is not none) > 1 { 1 } else { 0 }
-  (count, width, height) = (offers.size, offers.size + 1, limit_count + offers.size + time_rows)
-  @cells.clear()
-  @cells.grow_by((height + 1) * width, 0.0)
-  for row, allowance in room { @cells[row * width + count] = F64(allowance) }
+// Adds a row which says that the offers' liters, each times its `rate`, come to `most` or less.
+fn Blender.add_row(edit self, offers: [Offer], most: Int, rate: fn(Size, Offer) -> F64) {
+  for column, offer in offers { @cells.push(rate(column, offer)) }
+  @cells.push(F64(most))
+}
 
-  for column, offer in offers {
-    for row, cost in costs(offer.quality, fresh) { @cells[row * width + column] = F64(cost) }
-    @cells[(limit_count + column) * width + column] = 1.0
-    @cells[(limit_count + column) * width + count] = F64(offer.liters)
-    @cells[height * width + column] = -offer.worth
+// The limits are set on the full bath, and if the offers are `in_order`, on each line before that.
+fn Blender.set_up(edit self, offers: [Offer], room: Room, in_order: Bool) {
+  @cells.clear()
+  @add_row(offers, room.liters, (_, _) => 1.0)
+  for limit, allowance in room.allowances {
+    @add_row(offers, allowance, (_, offer) => F64(costs(offer.quality, room.fresh)[limit]))
+  }
+
+  for line, poured in offers {
+    @add_row(offers, poured.liters, (column, _) => if column == line { 1.0 } else { 0.0 })
+    if not in_order { continue }
+    for limit, margin in room.margins {
+      // Only water that's beyond a limit can take the bath beyond it.
+      if costs(poured.quality, room.fresh)[limit] <= margin { continue }
+      @add_row(offers, room.allowances[limit], (column, offer) => {
+        F64(if column > line { margin } else { costs(offer.quality, room.fresh)[limit] })
+      })
+    }
   }
 
   // The pumps run one after another, so their shares of the time add up to 1 at most.
-  if time_rows > 0 {
-    for column, offer in offers {
-      if offer.most_in_time is some(most) {
-        @cells[(height - 1) * width + column] = 1.0 / F64(most)
-      }
-    }
-
-    @cells[(height - 1) * width + count] = 1.0
+  if offers.count(offer => offer.most_in_time is not none) > 1 {
+    @add_row(offers, 1, (_, offer) => offer.most_in_time.map(most => 1.0 / F64(most)) else 0.0)
   }
+
+  (count, height) = (offers.size, @cells.size / (offers.size + 1))
+  @add_row(offers, 0, (_, offer) => -offer.worth)
 
   @column_variables.clear()
   for column in 0..count { @column_variables.push(column) }
@@ -133,54 +201,9 @@ fn Blender.liters_of(self, index: Int, offered: Liters) -> Liters {
   (@cells[row * (count + 1) + count] + 1e-6).to_int_clamped(0, offered)
 }
 
-// Returns a limit that these draws break, and by how much, in exact arithmetic.
-fn broken_limit(draws: [Offer], room: Allowances, fresh: Quality) -> (Int, Int)? {
-  for limit, allowance in room {
-    used = draws.sum(draw => draw.drawn * costs(draw.quality, fresh)[limit])
-    if used > allowance { return (limit, used - allowance) }
-  }
-
-  none
-}
-
-// Rounding down a tank that was diluting another can break a limit, so this cuts the worst offender
-// until all hold. Two limits can push each other down for a long time, so the cuts keep growing.
-pub fn cut_to_fit(edit draws: [Offer], room: Allowances, fresh: Quality) {
-  var rounds = 0
-  while broken_limit(draws, room, fresh) is some((limit, excess)) {
-    worst = draws.find_max_by(draw => (draw.drawn > 0, costs(draw.quality, fresh)[limit]))
-      else panic("fresh water is within every bath's limits")
-
-    cut = max(excess.ceil_div(costs(draws[worst].quality, fresh)[limit]), 1 << min(rounds / 4, 30))
-    draws[worst].drawn = draws[worst].rounded_down(max(draws[worst].drawn - cut, 0))
-    rounds += 1
-  }
-}
-
-// Rounding can leave a bath a liter or two short of being filled from tanks alone. This makes that
-// up from a tank if it can, so that nobody is told to add one liter of fresh water.
-fn close_gap(edit draws: [Offer], room: Allowances, fresh: Quality) {
-  gap = room[0] - draws.sum(draw => Int(draw.drawn))
-  if gap == 0 or gap > draws.size { return }
-  for index in 0..draws.size {
-    raised = draws[index].drawn + gap
-    if draws[index].drawn == 0 or raised > draws[index].liters { continue }
-    if draws[index].rounded_down(raised) != raised { continue }
-    draws[index].drawn += gap
-    if broken_limit(draws, room, fresh) is none { return }
-    draws[index].drawn -= gap
-  }
-}
-
-// Sets how much the bath draws of each offer, leaving out draws of under `smallest` liters.
-pub fn Blender.choose(
-  edit self,
-  edit offers: [Offer],
-  room: Allowances,
-  fresh: Quality,
-  smallest: Int,
-) {
-  @set_up(offers, room, fresh)
+// Sets each offer's draw to its part of the best blend, as nearly as floats can tell.
+fn Blender.solve(edit self, edit offers: [Offer], room: Room, in_order: Bool) {
+  @set_up(offers, room, in_order)
 
   // Ties can make the simplex method circle. Every blend on its way is allowed, so it can just
   // stop.
@@ -189,16 +212,56 @@ pub fn Blender.choose(
     @pivot(row, column)
   }
 
-  for index, edit offer in offers {
-    liters = offer.rounded_down(@liters_of(index, offer.liters))
-    offer.drawn = if liters < smallest { 0 } else { liters }
-  }
-
-  cut_to_fit(edit offers, room, fresh)
-  close_gap(edit offers, room, fresh)
+  for index, edit offer in offers { offer.drawn = @liters_of(index, offer.liters) }
 }
 
-// Returns what a bath holds once fresh water has made up the rest.
-pub fn topped_up(drawn: Mixture, bath: Bath, fresh: Quality) -> Mixture {
-  drawn.plus(bath.liters - drawn.liters, fresh)
+// Rounds each draw down to what its meter can show. One that was diluting a later one then does
+// less of that, so each is also cut to what the bath can take after those before it.
+fn cut_to_fit(edit draws: [Offer], room: Room, smallest: Int) {
+  for index in 0..draws.size {
+    wanted = replace(edit draws[index].drawn, 0)
+    if wanted == 0 { continue }
+    liters = draws[index].rounded_down(min(wanted, room.to_raise(draws[..index + 1], index)))
+    if liters >= smallest { draws[index].drawn = liters }
+  }
+}
+
+// Rounding can leave a bath a liter or two short of being filled from tanks alone. This makes that
+// up from a tank if it can, so that nobody is told to add one liter of fresh water.
+fn close_gap(edit draws: [Offer], room: Room) {
+  gap = room.liters - draws.sum(draw => Int(draw.drawn))
+  if gap == 0 or gap > draws.size { return }
+  for index in 0..draws.size {
+    raised = draws[index].drawn + gap
+    if draws[index].drawn == 0 or raised > draws[index].liters { continue }
+    if draws[index].rounded_down(raised) == raised and room.to_raise(draws, index) == gap {
+      draws[index].drawn = raised
+      return
+    }
+  }
+}
+
+// Sets how much more the bath draws of each offer, leaving out draws of under `smallest` liters,
+// and puts them in the order that they're drawn. The bath can stop after any of them, and still be
+// within its limits at every line.
+pub fn Blender.choose(
+  edit self,
+  edit offers: [Offer],
+  bath: Bath,
+  fill: Fill,
+  fresh: Quality,
+  smallest: Int,
+) {
+  room = Room(bath, fill, fresh)
+  @solve(edit offers, room, in_order: false)
+
+  // Water that the bath could take neat goes first. If just one other follows, the bath is only
+  // near a limit once it's full.
+  offers.sort_by(offer => not offer.quality.is_within(bath.limits))
+  if offers.count(offer => offer.drawn > 0 and not offer.quality.is_within(bath.limits)) > 1 {
+    @solve(edit offers, room, in_order: true)
+  }
+
+  cut_to_fit(edit offers, room, smallest)
+  close_gap(edit offers, room)
 }

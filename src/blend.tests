@@ -4,19 +4,34 @@ fn offer(liters: Liters, water: Quality, worth: F64 = 1.0) -> Offer {
   Offer { tank: 0, liters, quality: water, worth, held: liters }
 }
 
+// Whether a bath that gets its fresh water first is within its limits after each of these lines.
+fn is_always_within(lines: [(Int, Quality)], target: Bath, fresh: Quality) -> Bool {
+  total = lines.sum(((liters, _)) => liters)
+  if total > target.liters { return false }
+  var held = Mixture {}.plus(target.liters - total, fresh)
+  for (liters, water) in lines {
+    held = held.plus(liters, water)
+    if not held.is_within(target.limits) { return false }
+  }
+
+  true
+}
+
+// Returns the liters that are drawn of each offer, after an `earlier` draw.
 fn drawn(
   offers: [Offer],
   target: Bath,
   fresh: Quality = quality(0),
   smallest: Int = 1,
-  earlier: Mixture = Mixture {},
+  earlier: Offer = offer(0, quality(0)),
 ) -> List<Int> {
-  var draws = copy offers, blender = Blender()
-  blender.choose(edit draws, allowances(target, earlier, fresh), fresh, smallest)
-  var fill = earlier
-  for draw in draws { fill = fill.plus(draw.drawn, draw.quality) }
-  expect topped_up(fill, target, fresh).is_within(target.limits)
-  draws.map(draw => Int(draw.drawn))
+  var draws = List.filled_by(offers.size, tank => Offer { ..offers[tank], tank })
+  var blender = Blender()
+  first = Offer { ..earlier, drawn: earlier.liters }
+  blender.choose(edit draws, target, Fill {}.after(first, target.limits, fresh), fresh, smallest)
+  draws.insert(0, first)
+  expect is_always_within(draws.map(draw => (Int(draw.drawn), draw.quality)), target, fresh)
+  draws[1..].sorted_by(draw => draw.tank).map(draw => Int(draw.drawn))
 }
 
 test "one tank is drawn until it, the bath or a limit runs out" {
@@ -29,17 +44,23 @@ test "one tank is drawn until it, the bath or a limit runs out" {
 }
 
 test "water that a bath has already drawn uses up its liters and its limits" {
-  (target, earlier) =
-    (bath(6, 1000, limits(10, 100, 40)), Mixture {}.plus(400, quality(10, 200, 30)))
+  (target, earlier) = (bath(6, 1000, limits(10, 100, 40)), offer(400, quality(10, 100, 30)))
   expect drawn([offer(5000, quality(1))], target, earlier: earlier) == [600]
   expect drawn([offer(5000, quality(30))], target, earlier: earlier) == [200]
-  expect drawn([offer(5000, quality(1, 400))], target, earlier: earlier) == [50]
+  expect drawn([offer(5000, quality(1, 400))], target, earlier: earlier) == [150]
   expect drawn([offer(5000, quality(1, 0, 60))], target, earlier: earlier) == [400]
 }
 
+test "a later draw leaves the fresh water that an earlier one needed" {
+  (target, earlier) = (bath(6, 1000, limits(10, 100, 40)), offer(400, quality(10, 200, 30)))
+  expect drawn([offer(5000, quality(1))], target, earlier: earlier) == [200]
+  expect drawn([offer(5000, quality(1, 400))], target, earlier: earlier) == [50]
+}
+
+// Either alone gives 500 liters. The first needs its own amount of fresh water ahead of it.
 test "salty clear water and tinted sweet water dilute each other" {
   offers = [offer(1000, quality(0, 200)), offer(1000, quality(20, 0))]
-  expect drawn(offers, bath(6, 1000, limits(10, 100))) == [500, 500]
+  expect drawn(offers, bath(6, 1000, limits(10, 100))) == [250, 500]
 }
 
 test "the water that's worth more goes first" {
@@ -117,14 +138,10 @@ test "no choice of whole liters does much better" (
   for a in 0..=offers[0].liters {
     for b in 0..=offers[1].liters {
       for c in 0..=offers[2].liters {
-        if a + b + c > 20 { continue }
-        fill = Mixture {}
-          .plus(a, offers[0].quality)
-          .plus(b, offers[1].quality)
-          .plus(c, offers[2].quality)
-        if fill.plus(20 - a - b - c, fresh).is_within(target.limits) {
-          expect a + b + c < total + 3
-        }
+        lines = [(a, offers[0].quality), (b, offers[1].quality), (c, offers[2].quality)].sorted_by(
+          ((_, water)) => not water.is_within(target.limits)
+        )
+        if is_always_within(lines, target, fresh) { expect a + b + c < total + 3 }
       }
     }
   }

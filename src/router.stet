@@ -4,11 +4,11 @@
 // A bath books one transfer at a time, and only asks for its next tank once that has ended. So
 // tanks are asked for in order of time, and none stands idle while a bath waits for it.
 
-import ./blend { Blender, Offer, allowances, cut_to_fit, topped_up }
+import ./blend { Blender, Fill, Offer }
 import ./day { Bath, Day, Event, Minute, last_minute }
 import ./meter
 import ./mill { Transfer }
-import ./water { Liters, Mixture, Quality, Water, max_liters }
+import ./water { Liters, Quality, Water, max_liters }
 
 // What one event may do with one tank.
 pub data Choice {
@@ -33,10 +33,10 @@ fn worth(quality: Quality, bath: Bath, fresh: Quality) -> F64 {
 // A filling or an emptying that's under way.
 type Job {
   event: Size,
-  ready: Minute,                // when its machine is free for the next transfer
-  turn: Size = 0,               // how far it has got through its order of tanks
-  drawn: Mixture = Mixture {},  // what a fill has taken from them
-  saved: Liters = 0,            // what an emptying has given them
+  ready: Minute,         // when its machine is free for the next transfer
+  turn: Size = 0,        // how far it has got through its order of tanks
+  fill: Fill = Fill {},  // what a fill has taken from them
+  saved: Liters = 0,     // what an emptying has given them
 }
 
 // The mill partway through a run.
@@ -130,17 +130,12 @@ fn Router.choose_draws(edit self, job: Job, row: [Choice], state: State) {
   }
 
   if @offers.is_empty() { return }
-  room = allowances(bath, job.drawn, @day.fresh)
-  @blender.choose(edit @offers, room, @day.fresh, @typical_liters / 100)
+  @blender.choose(edit @offers, bath, job.fill, @day.fresh, @typical_liters / 100)
   @offers.retain(draw => draw.drawn > 0)
-  @offers.sort_by(draw => not draw.quality.is_within(bath.limits))
 
-  // The later draws may not be there when their turn comes, so these can't rely on them.
+  // The later draws may not be there when their turn comes, so they're chosen again then.
   slow = @offers.find_where(draw => @day.tanks[draw.tank].flow is not none) else return
-  if slow + 1 == @offers.size { return }
   @offers.truncate(slow + 1)
-  cut_to_fit(edit @offers, room, @day.fresh)
-  @offers.retain(draw => draw.drawn > 0)
 }
 
 // Fresh water goes in first, but how much is only known once the draws are over.
@@ -163,7 +158,7 @@ fn Router.fill(
     state.free_at[t] = at + minutes
     job.ready = at + minutes
     job.turn = @turn_to_draw(bath, t, draw.quality) + 1
-    job.drawn = job.drawn.plus(liters, draw.quality)
+    job.fill = job.fill.after(draw, bath.limits, @day.fresh)
   }
 
   if job.ready > now {
@@ -171,7 +166,7 @@ fn Router.fill(
     return 0.0
   }
 
-  reused = job.drawn.liters
+  reused = job.fill.drawn.liters
   if reused < bath.liters {
     emit(Transfer {
       at: bath.start,
@@ -181,7 +176,7 @@ fn Router.fill(
     })
   }
 
-  @received[b] = topped_up(job.drawn, bath, @day.fresh).quality()
+  @received[b] = job.fill.topped_up(bath, @day.fresh).quality()
   spared = bath.heating(@day.fresh.temp) - bath.heating(@received[b].temp)
   F64(reused) + F64(spared) * score_per_heating_unit
 }
