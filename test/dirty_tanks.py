@@ -1,7 +1,13 @@
 #!/usr/bin/env python3
-"""Plans days whose tanks hold spent dye, and whose clean rinses could all go to a later scour."""
+"""Plans days whose tanks hold spent dye, and whose clean rinses could go to a later scour:
+dirty_tanks.py [COUNT].
+
+Dye can always be drained, so the best saving is that of empty tanks: all of the rinses, or all that
+the tanks hold.
+"""
 import json
 import os
+import random
 import subprocess
 import sys
 
@@ -12,8 +18,9 @@ CLEAN, DYE = {"color": 4, "salt": 480, "temp": 30}, {"color": 3000, "salt": 4500
 
 
 def bath(name, hour, liters, leaves=DYE, max_color=1, max_salt=400):
+    start, end = ("%d:%02d" % divmod(hour * 60 + minutes, 60) for minutes in (0, 20))
     return {
-        "name": name, "start": f"{hour}:00", "end": f"{hour}:30", "liters": liters,
+        "name": name, "start": start, "end": end, "liters": liters,
         "max_color": max_color, "max_salt": max_salt, "leaves": {"liters": liters, **leaves},
     }
 
@@ -61,3 +68,36 @@ saved = [
     liters_saved(**separate_jets(12, 6)),
 ]
 assert saved == [18_000, 36_000], f"these days saved {[int(liters) for liters in saved]}"
+
+
+def drawn_day(rng):
+    """Returns a day of jets that each have their own tanks, and the most that it can save."""
+    day, best = {"tanks": [], "machines": [], "baths": []}, 0
+    jets = rng.choice([1, 1, 1, 2, 5])
+    for jet in range(jets):
+        tanks = []
+        for t in range(rng.randint(1, 3 if jets == 1 else 1)):
+            capacity = 1000 * rng.randint(2, 12)
+            tanks.append(tank(f"Tank {jet}.{t}", capacity, rng.choice([1, 50, 230, 1000, capacity])))
+            tanks[-1] |= rng.choice([{}, {}, {"step": 50}, {"flow": 3000}])
+
+        baths, rinses = [], [1000 * rng.randint(1, 3) for _ in range(rng.randint(1, 6))]
+        for liters in rinses:
+            baths += [(bath, liters, CLEAN)] + [(bath, 1000)] * rng.randrange(10 if jets == 1 else 4)
+        baths.append((scour, sum(rinses)))
+        best += min(sum(rinses), sum(one["capacity"] for one in tanks))
+
+        name, pipes = f"Jet {jet}", [one["name"] for one in tanks]
+        day["tanks"] += tanks
+        day["machines"].append({"name": name, "fill_minutes": 10, "empty_minutes": 5, "draws_from": pipes, "saves_to": pipes})
+        for turn, (kind, *figures) in enumerate(baths):
+            day["baths"].append({**kind(f"Bath {jet}.{turn}", 2 + turn / 2, *figures), "machine": name})
+    return day, best
+
+
+short = []
+for seed in range(int(sys.argv[1]) if sys.argv[1:] else 40):
+    day, best = drawn_day(random.Random(seed))
+    if liters_saved(**day) != best:
+        short.append(seed)
+assert not short, f"the days with these seeds fall short: {short}"
