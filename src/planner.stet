@@ -104,6 +104,11 @@ fn Search.is_plainer(self, index: Size, before: [Choice]) -> Bool {
   @choices[index].count(choice => choice == usual) > before.count(choice => choice == usual)
 }
 
+// Puts back the choices from the window's first event on.
+fn Search.restore(edit self, window: Window, rows: [List<Choice>]) {
+  for offset, row in rows { @choices[window.first + offset] = row }
+}
+
 fn Search.anneal(edit self, window: Window, trials: Int, boldness: F64) {
   var current = @score(window)
   var best = current, best_choices = copy @choices[window.first..window.end]
@@ -133,16 +138,15 @@ fn Search.anneal(edit self, window: Window, trials: Int, boldness: F64) {
     }
   }
 
-  for offset, row in best_choices { @choices[window.first + offset] = row }
+  @restore(window, best_choices)
 }
 
 // A choice to drain a tank may find nothing to drain. It would still throw away whatever an earlier
 // bath went on to save there, so that saving it would look useless. This forgets such choices, for
 // the window's first event.
 fn Search.drop_idle_drains(edit self, window: Window) {
-  for tank, held in window.state.tanks {
-    if held.liters <= @choices[window.first][tank].keeps < max_liters
-        and @amounts(window, tank).1 == 0 {
+  for tank in 0..@router.day.tanks.size {
+    if @choices[window.first][tank].keeps < max_liters and @amounts(window, tank).1 == 0 {
       @choices[window.first][tank].keeps = max_liters
     }
   }
@@ -158,6 +162,31 @@ fn Search.try_each_tank(edit self, window: Window) {
     @choices[window.first][tank].moves = max_liters
     score = @score(window)
     if score > best + least_gain { best = score } else { @choices[window.first][tank] = before }
+  }
+}
+
+// Returns the next event after the window's first that drains this tank.
+fn Search.next_drain(self, window: Window, tank: Size) -> Size? {
+  for index in window.first + 1..window.horizon {
+    if @choices[index][tank].keeps < max_liters { return index }
+  }
+
+  none
+}
+
+// A save looks useless if what's in the tank would spoil it, and draining that first looks useless
+// too if the tank is drained again for a later save. So this tries both changes at once: each tank
+// is drained for the window's first event, in place of the next time.
+fn Search.try_draining_sooner(edit self, window: Window) {
+  if @router.events[window.first].action is :fill { return }
+  var best = @score(window)
+  for tank in 0..@router.day.tanks.size {
+    last = @next_drain(window, tank) else window.first
+    before = copy @choices[window.first..last + 1]
+    @choices[last][tank].keeps = max_liters
+    @choices[window.first][tank] = Choice { moves: max_liters, keeps: 0 }
+    score = @score(window)
+    if score > best + least_gain { best = score } else { @restore(window, before) }
   }
 }
 
@@ -238,7 +267,11 @@ fn Search.improve(edit self, effort: Int) {
     @slide(1, 1, (edit state, window) => state.drop_idle_drains(window))
   }
 
-  @slide(1, far_horizon, (edit state, window) => state.try_each_tank(window))
+  @slide(1, far_horizon, (edit state, window) => {
+    state.try_each_tank(window)
+    state.try_draining_sooner(window)
+  })
+
   for _ in 0..2 {
     @slide(1, far_horizon, (edit state, window) => state.settle(window))
   }
