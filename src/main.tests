@@ -705,3 +705,77 @@ test "a little spent dye is drained ahead of the first clean rinse" with scenari
 
     """
 }
+
+const two_coarse_meters = """
+  \{"fresh": \{"color": 1, "salt": 400, "temp": 25},
+   "tanks": [
+    \{"name": "A", "capacity": 5000, "step": 1000,
+     "holds": \{"liters": 1230, "color": 4, "salt": 480, "temp": 30}},
+    \{"name": "B", "capacity": 5000, "step": 1000,
+     "holds": \{"liters": 1230, "color": 4, "salt": 480, "temp": 30}},
+    \{"name": "C", "capacity": 5000, "step": 50,
+     "holds": \{"liters": 3000, "color": 4, "salt": 480, "temp": 30}}],
+   "baths": [
+    \{"name": "Scour", "start": "07:00", "end": "07:50", "liters": 1200, "max_color": 150,
+     "max_salt": 3000,
+     "leaves": \{"liters": 1200, "color": 900, "salt": 30000, "temp": 50}}]}
+  """
+
+test "tanks whose steps don't suit a bath don't keep it from one that does" with scenarios {
+  expect printed("-", two_coarse_meters) == """
+    TRANSFERS, IN ORDER
+    Time   Liters  From   To     Tank after  Color  Salt  °C
+    07:00   1,200  C      Scour       1,800      4   480  30
+    07:50   1,200  Scour  drain
+
+    SAVINGS
+                     Without reuse  With this plan  Saved
+    Fresh water (L)          1,200               0  1,200  100.0%
+    Heating (kWh)              0.0             0.0    0.0       -
+
+    WATER BALANCE (L)
+    0 fresh + 5,460 stored at the start = 1,200 drained + 0 carried off + 4,260 still stored
+    A is left with 1,230 L: color 4, salt 480, 30 °C
+    B is left with 1,230 L: color 4, salt 480, 30 °C
+    C is left with 1,800 L: color 4, salt 480, 30 °C
+
+    """
+}
+
+const two_salty_tanks = """
+  \{"fresh": \{"color": 1, "salt": 900, "temp": 25},
+   "tanks": [
+    \{"name": "A", "capacity": 3000, "flow": 800,
+     "holds": \{"liters": 3000, "color": 1, "salt": 3000, "temp": 25}},
+    \{"name": "B", "capacity": 3000, "flow": 800,
+     "holds": \{"liters": 3000, "color": 2, "salt": 2900, "temp": 25}},
+    \{"name": "C", "capacity": 3000, "flow": 800,
+     "holds": \{"liters": 1500, "color": 12, "salt": 100, "temp": 25}}],
+   "machines": [
+    \{"name": "Jet", "fill_minutes": 2, "empty_minutes": 5}],
+   "baths": [
+    \{"name": "Rinse", "machine": "Jet", "start": "07:00", "end": "07:20", "liters": 3000,
+     "max_color": 8, "max_salt": 900,
+     "leaves": \{"liters": 3000, "color": 300, "salt": 3000, "temp": 30}}]}
+  """
+
+test "salty tanks don't keep a bath from a sweet one" with scenarios {
+  expect printed("-", two_salty_tanks) == """
+    TRANSFERS, IN ORDER
+    Time   Until  Machine  Liters  From         To     Tank after  Color  Salt  °C
+    07:00         Jet       1,500  fresh water  Rinse
+    07:00  07:02  Jet       1,500  C            Rinse           0    6.5   500  25
+    07:20         Jet       3,000  Rinse        drain
+
+    SAVINGS
+                     Without reuse  With this plan  Saved
+    Fresh water (L)          3,000           1,500  1,500  50.0%
+    Heating (kWh)              0.0             0.0    0.0      -
+
+    WATER BALANCE (L)
+    1,500 fresh + 7,500 stored at the start = 3,000 drained + 0 carried off + 6,000 still stored
+    A is left with 3,000 L: color 1, salt 3000, 25 °C
+    B is left with 3,000 L: color 2, salt 2900, 25 °C
+
+    """
+}

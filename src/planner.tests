@@ -332,3 +332,17 @@ test "two baths both give way, if that saves more" {
 
   expect audit(day, plan(day)).fresh_in == 6000 - (3000 + 4 * slow)
 }
+
+test "a bath that tolerates no more salt than fresh water has still gets a sweet tank's water" {
+  var day = on_machines(day_of([3000, 3000, 3000], [bath(7, 3000, limits(8, 900))]), 8, 5)
+  day.fresh = quality(1, 900)
+  for t, edit tank in day.tanks {
+    tank.flow = 800
+    tank.holds = Water {
+      liters: 3000,
+      quality: [quality(1, 1500), quality(2, 1400), quality(12, 100)][t],
+    }
+  }
+
+  expect liters_saved(day) >= 1909
+}

@@ -38,6 +38,11 @@ check_day six-jets-in-steps.json 53 35
 python3 "$here/make_day.py" 6 3 1 0 50 > steps-without-pumps.json
 check_day steps-without-pumps.json 53 35
 
+# Two more tanks make no difference, if they can only be run dry and no bath can take all they hold.
+idle='"capacity": 6000, "step": 10000, "holds": {"liters": 6000, "color": 4, "salt": 480, "temp": 60}'
+sed "s/\"tanks\": \[/&{\"name\": \"A\", $idle}, {\"name\": \"B\", $idle}, /" six-jets-in-steps.json > idle-tanks.json
+check_day idle-tanks.json 53 35
+
 # A plan that couldn't be written is a failure.
 if [ -c /dev/full ]; then
   code=0
