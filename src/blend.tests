@@ -146,3 +146,37 @@ test "no choice of whole liters does much better" (
     }
   }
 }
+
+test "what one tank can't measure is left for the others" (
+  waters: [(Small, Small, Small, Small); 4],
+  margins: (Small, Small),
+) {
+  (fresh, target) = (quality(5, 5), bath(6, 40, limits(5 + margins.0, 5 + margins.1)))
+  var draws = List<Offer>(), blender = Blender()
+  for (liters, step, color, salt) in waters {
+    draws.push(in_steps(1 + 3 * step, 5 * liters, quality(2 * color, 2 * salt)))
+  }
+
+  blender.choose(edit draws, target, Fill {}, fresh, 1)
+
+  // No tank that's left out could have been given a line.
+  lines = draws.map(draw => (Int(draw.drawn), draw.quality))
+  for unused in draws.filter(draw => draw.drawn == 0 and draw.liters > 0) {
+    least = if unused.liters < 2 * unused.step { unused.liters } else { unused.step }
+    var more = copy lines
+    more.push((least, unused.quality))
+    if unused.quality.is_within(target.limits) { expect not is_always_within(more, target, fresh) }
+  }
+}
+
+test "two tanks are both used up if either order allows it" (
+  waters: [(Small, Small, Small); 2],
+  margins: (Small, Small),
+) {
+  (fresh, target) = (quality(5, 5), bath(6, 20, limits(5 + margins.0, 5 + margins.1)))
+  offers = waters.map(((liters, color, salt)) => offer(liters, quality(2 * color, 2 * salt)))
+  lines = offers.map(one => (Int(one.liters), one.quality))
+  if is_always_within(lines, target, fresh) or is_always_within(lines.reversed(), target, fresh) {
+    expect drawn(offers, target, fresh) == lines.map(((liters, _)) => liters)
+  }
+}

@@ -1,6 +1,6 @@
 import ./day { Bath, Event, Tank }
 import ./mill { Mill, audit }
-import ./water { Water }
+import ./water { Mixture, Water }
 import ./samples {
   bath, day_of, edit_machine, limits, on_machines, quality, random_day, random_day_with_machines,
   with_random_steps,
@@ -345,4 +345,45 @@ test "a bath that tolerates no more salt than fresh water has still gets a sweet
   }
 
   expect liters_saved(day) >= 1909
+}
+
+// One bath and up to six tanks, of just two kinds but for the last, since it takes two alike to
+// hide another. The bath is under 100 liters, so that a single liter is worth a transfer.
+fn one_bath_day(seed: Int) -> Day {
+  var rng = random.new(seed)
+  tolerates = limits(10 + 10 * rng.below(2), 10 + 10 * rng.below(2))
+  var day = day_of([], [bath(6, 20 + rng.below(80), tolerates)])
+  day.fresh = quality(10, 10)
+  kinds = List.filled_by(3, kind => Tank {
+    name: "kind {kind}",
+    capacity: 100,
+    flow: if rng.chance(0.5) { 1 + rng.below(50) } else { none },
+    step: if rng.chance(0.5) { 1 + rng.below(60) } else { 1 },
+    holds: Water { liters: rng.below(101), quality: quality(rng.below(30), rng.below(30)) },
+  })
+
+  day.tanks = List.filled_by(2 + rng.below(4), _ => kinds[rng.below(2)]) + [kinds[2]]
+  on_machines(day, 1 + rng.below(4))
+}
+
+// The most that one tank could give the day's only bath, found by trying every amount.
+fn most_alone(day: Day, tank: Tank) -> Int {
+  (only, held) = (day.baths[0], tank.holds)
+  var most = 0
+  for liters in 1..=min(held.liters, only.liters) {
+    fill = Mixture {}.plus(liters, held.quality).plus(only.liters - liters, day.fresh)
+    if may_take(liters, held.liters, tank.step)
+        and only.start + tank.minutes_for(liters) <= day.fill_deadline(only)
+        and fill.is_within(only.limits) {
+      most = liters
+    }
+  }
+
+  most
+}
+
+test "a bath gets as much as any one tank could give it, whatever the others hold" {
+  day = one_bath_day(each(0..500))
+  saved = liters_saved(day)
+  for tank in day.tanks { expect saved >= most_alone(day, tank) }
 }
