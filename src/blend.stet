@@ -24,6 +24,9 @@ pub data Offer {
 
 fn Offer.rounded_down(self, liters: Liters) -> Liters { meter.most_drawn(liters, @held, @step) }
 
+// As a share of the fill's time.
+fn Offer.time_per_liter(self) -> F64 { @most_in_time.map(most => 1.0 / F64(most)) else 0.0 }
+
 // Color, salt and temperature.
 const limit_count = 3
 
@@ -141,7 +144,7 @@ fn Blender.set_up(edit self, offers: [Offer], room: Room, in_order: Bool) {
 
   // The pumps run one after another, so their shares of the time add up to 1 at most.
   if offers.count(offer => offer.most_in_time is not none) > 1 {
-    @add_row(offers, 1, (_, offer) => offer.most_in_time.map(most => 1.0 / F64(most)) else 0.0)
+    @add_row(offers, 1, (_, offer) => offer.time_per_liter())
   }
 
   (count, height) = (offers.size, @cells.size / (offers.size + 1))
@@ -226,17 +229,24 @@ fn cut_to_fit(edit draws: [Offer], room: Room, smallest: Int) {
   }
 }
 
-// Rounding can leave a bath a liter or two short of being filled from tanks alone. This makes that
-// up from a tank if it can, so that nobody is told to add one liter of fresh water.
-fn close_gap(edit draws: [Offer], room: Room) {
-  gap = room.liters - draws.sum(draw => Int(draw.drawn))
-  if gap == 0 or gap > draws.size { return }
-  for index in 0..draws.size {
-    raised = draws[index].drawn + gap
-    if draws[index].drawn == 0 or raised > draws[index].liters { continue }
-    if draws[index].rounded_down(raised) == raised and room.to_raise(draws, index) == gap {
-      draws[index].drawn = raised
-      return
+// Returns the most that one draw's pump could move, in the time that the others leave it.
+fn most_in_spare_time(draws: [Offer], index: Size) -> Int {
+  most = draws[index].most_in_time else return draws[index].liters
+  spare = 1.0 - draws.sum(draw => F64(draw.drawn) * draw.time_per_liter())
+  draws[index].drawn + (spare * F64(most) + 1e-6).to_int_clamped(0, most)
+}
+
+// Rounding leaves room in the bath, from a liter to all of it. This gives that to the tanks that
+// can measure it, and first to those that already have a line.
+fn fill_gap(edit draws: [Offer], room: Room, smallest: Int) {
+  if draws.sum(draw => Int(draw.drawn)) == room.liters { return }
+  for has_line in [true, false] {
+    for index in 0..draws.size {
+      (drawn, offered) = (draws[index].drawn, draws[index].liters)
+      if (drawn > 0) != has_line or drawn == offered { continue }
+      most = min(drawn + room.to_raise(draws, index), most_in_spare_time(draws, index))
+      liters = draws[index].rounded_down(min(most, offered))
+      if liters >= smallest { draws[index].drawn = liters }
     }
   }
 }
@@ -263,5 +273,5 @@ pub fn Blender.choose(
   }
 
   cut_to_fit(edit offers, room, smallest)
-  close_gap(edit offers, room)
+  fill_gap(edit offers, room, smallest)
 }

@@ -113,8 +113,9 @@ test "a draw stops a step sooner if its bath can't take the dregs" {
 }
 
 test "a draw is cut by whole steps when what diluted it is rounded down" {
-  offers = [in_steps(300, 5000, quality(0, 0)), in_steps(100, 5000, quality(0, 200), 2.0)]
-  expect drawn(offers, bath(6, 1000, limits(0, 100)), quality(0, 100)) == [300, 300]
+  (step, expected) = each((400, [400, 400]), (300, [600, 400]))
+  offers = [in_steps(step, 5000, quality(0, 0)), in_steps(100, 5000, quality(0, 200), 2.0)]
+  expect drawn(offers, bath(6, 1000, limits(0, 100)), quality(0, 100)) == expected
 }
 
 test "a liter of fresh water isn't made up from a tank that can't measure it" {

@@ -105,9 +105,10 @@ fn Router.turn_to_draw(self, bath: Bath, tank: Size, quality: Quality) -> Size {
 // Sets `offers` to a fill's next draws, in order, as far as the first that takes time.
 fn Router.choose_draws(edit self, job: Job, row: [Choice], state: State) {
   bath = @day.baths[@events[job.event].bath]
+  unfilled = bath.liters - job.fill.drawn.liters
   @offers.clear()
   for tank, held in state.tanks {
-    (wanted, quality) = (min(held.liters, row[tank].moves), held.quality)
+    (wanted, quality) = (min(min(held.liters, unfilled), row[tank].moves), held.quality)
     if wanted == 0 or not @day.can_draw(bath, tank) { continue }
     if @turn_to_draw(bath, tank, quality) < job.turn { continue }
 
