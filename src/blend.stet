@@ -58,9 +58,9 @@ pub fn Fill.after(self, draw: Offer, limits: Quality, fresh: Quality) -> Fill {
   (drawn, margins) = (@drawn.plus(draw.drawn, draw.quality), costs(limits, fresh))
   var least_fresh = @least_fresh
   for limit, excess in excesses(drawn, limits) {
-    if excess > 0 {
-      least_fresh = max(least_fresh, excess.ceil_div(margins[limit]))
-    }
+    if excess <= 0 { continue }
+    needed = if margins[limit] > 0 { excess.ceil_div(margins[limit]) } else { Int.max_value() }
+    least_fresh = max(least_fresh, needed)
   }
 
   Fill { drawn, least_fresh }
@@ -215,7 +215,26 @@ fn Blender.solve(edit self, edit offers: [Offer], room: Room, in_order: Bool) {
     @pivot(row, column)
   }
 
-  for index, edit offer in offers { offer.drawn = @liters_of(index, offer.liters) }
+  var left = room.liters
+  for index, edit offer in offers {
+    offer.drawn = @liters_of(index, min(offer.liters, left))
+    left -= offer.drawn
+  }
+}
+
+// Of the draws that are beyond the bath's limits, each turn goes to the one that needs the least
+// fresh water ahead of it. So sweet water goes in before the salty water that it dilutes.
+fn take_turns(edit draws: [Offer], bath: Bath, earlier: Fill, fresh: Quality) {
+  var fill = earlier
+  for turn in 0..draws.size {
+    if not draws[turn].quality.is_within(bath.limits) {
+      next = draws[turn..].find_min_by(draw => fill.after(draw, bath.limits, fresh).least_fresh)
+        else panic("this turn's draw is one of them")
+      draws.swap(turn, turn + next)
+    }
+
+    fill = fill.after(draws[turn], bath.limits, fresh)
+  }
 }
 
 // Rounds each draw down to what its meter can show. One that was diluting a later one then does
@@ -265,11 +284,20 @@ pub fn Blender.choose(
   room = Room(bath, fill, fresh)
   @solve(edit offers, room, in_order: false)
 
-  // Water that the bath could take neat goes first. If just one other follows, the bath is only
-  // near a limit once it's full.
-  offers.sort_by(offer => not offer.quality.is_within(bath.limits))
+  // Water that the bath could take neat goes first. If just one other is drawn, that's the last
+  // line, and the limits on the full bath are enough.
+  offers.sort_by(offer => if offer.quality.is_within(bath.limits) {
+    0
+  } else if offer.drawn > 0 {
+    1
+  } else {
+    2
+  })
+
   if offers.count(offer => offer.drawn > 0 and not offer.quality.is_within(bath.limits)) > 1 {
-    @solve(edit offers, room, in_order: true)
+    last = offers.find_last_where(offer => offer.drawn > 0) else panic("two are drawn")
+    take_turns(edit offers[..=last], bath, fill, fresh)
+    @solve(edit offers[..=last], room, in_order: true)
   }
 
   cut_to_fit(edit offers, room, smallest)

@@ -33,10 +33,11 @@ fn worth(quality: Quality, bath: Bath, fresh: Quality) -> F64 {
 // A filling or an emptying that's under way.
 type Job {
   event: Size,
-  ready: Minute,         // when its machine is free for the next transfer
-  turn: Size = 0,        // how far it has got through its order of tanks
-  fill: Fill = Fill {},  // what a fill has taken from them
-  saved: Liters = 0,     // what an emptying has given them
+  ready: Minute,             // when its machine is free for the next transfer
+  turn: Size = 0,            // how far it has got through the file's tanks
+  fill: Fill = Fill {},      // what a fill has taken from them
+  blended: List<Size> = [],  // those of them that were beyond its limits
+  saved: Liters = 0,         // what an emptying has given them
 }
 
 // The mill partway through a run.
@@ -96,10 +97,14 @@ pub fn Router.end_of_overlap(self, index: Size) -> Size {
   max(@events.partition_point(event => event.at < deadline), index + 1)
 }
 
-// A bath draws first on the tanks that it could take neat, so that the rest is diluted as it
-// arrives.
-fn Router.turn_to_draw(self, bath: Bath, tank: Size, quality: Quality) -> Size {
-  if quality.is_within(bath.limits) { tank } else { @day.tanks.size + tank }
+// A bath draws first on the tanks that it could take neat, in the file's order, so that the rest is
+// diluted as it arrives. It draws on each of the others once at most, in the order of its blend.
+fn Job.may_draw(self, tank: Size, is_neat: Bool) -> Bool {
+  if is_neat { @blended.is_empty() and tank >= @turn } else { not @blended.has(tank) }
+}
+
+fn Job.mark_drawn(edit self, tank: Size, is_neat: Bool) {
+  if is_neat { @turn = tank + 1 } else { @blended.push(tank) }
 }
 
 // Sets `offers` to a fill's next draws, in order, as far as the first that takes time.
@@ -110,7 +115,7 @@ fn Router.choose_draws(edit self, job: Job, row: [Choice], state: State) {
   for tank, held in state.tanks {
     (wanted, quality) = (min(min(held.liters, unfilled), row[tank].moves), held.quality)
     if wanted == 0 or not @day.can_draw(bath, tank) { continue }
-    if @turn_to_draw(bath, tank, quality) < job.turn { continue }
+    if not job.may_draw(tank, quality.is_within(bath.limits)) { continue }
 
     at = max(job.ready, state.free_at[tank])
     in_time = @day.tanks[tank].liters_between(at, @day.fill_deadline(bath))
@@ -158,7 +163,7 @@ fn Router.fill(
     state.tanks[t].liters -= liters
     state.free_at[t] = at + minutes
     job.ready = at + minutes
-    job.turn = @turn_to_draw(bath, t, draw.quality) + 1
+    job.mark_drawn(t, draw.quality.is_within(bath.limits))
     job.fill = job.fill.after(draw, bath.limits, @day.fresh)
   }
 
