@@ -40,6 +40,9 @@ type Search {
 // The events from `first` up to `end` may change, and those up to `horizon` are scored.
 type Window { first: Size, end: Size, horizon: Size, state: State }
 
+// Returns the tanks that the window's first event can use.
+fn Search.tanks_for(self, window: Window) -> List<Size> { @router.usable_tanks[window.first] }
+
 fn Search.score(edit self, window: Window) -> F64 {
   var state = copy window.state
   @router.run(@choices, window.first, window.horizon, edit state, (_, _) => {})
@@ -73,8 +76,9 @@ fn Search.in_whole_minutes(edit self, tank: Size, liters: Liters) -> Liters {
 
 // Makes a random change to one event's choices.
 fn Search.vary(edit self, index: Size) {
-  event = @router.events[index]
-  tank = @rng.below(@router.day.tanks.size)
+  (event, usable) = (@router.events[index], @router.usable_tanks[index])
+  if usable.is_empty() { return }
+  tank = usable[@rng.below(usable.size)]
   capacity = @router.day.tanks[tank].capacity
   bath = @router.day.baths[event.bath]
   most = min(
@@ -145,7 +149,7 @@ fn Search.anneal(edit self, window: Window, trials: Int, boldness: F64) {
 // bath went on to save there, so that saving it would look useless. This forgets such choices, for
 // the window's first event.
 fn Search.drop_idle_drains(edit self, window: Window) {
-  for tank in 0..@router.day.tanks.size {
+  for tank in @tanks_for(window) {
     if @choices[window.first][tank].keeps < max_liters and @amounts(window, tank).1 == 0 {
       @choices[window.first][tank].keeps = max_liters
     }
@@ -156,7 +160,7 @@ fn Search.drop_idle_drains(edit self, window: Window) {
 // or from each tank in turn, and keeps what helps.
 fn Search.try_each_tank(edit self, window: Window) {
   var best = @score(window)
-  for tank in 0..@router.day.tanks.size {
+  for tank in @tanks_for(window) {
     before = @choices[window.first][tank]
     if before.moves == max_liters { continue }
     @choices[window.first][tank].moves = max_liters
@@ -180,7 +184,7 @@ fn Search.next_drain(self, window: Window, tank: Size) -> Size? {
 fn Search.try_draining_sooner(edit self, window: Window) {
   if @router.events[window.first].action is :fill { return }
   var best = @score(window)
-  for tank in 0..@router.day.tanks.size {
+  for tank in @tanks_for(window) {
     last = @next_drain(window, tank) else window.first
     before = copy @choices[window.first..last + 1]
     @choices[last][tank].keeps = max_liters
@@ -224,7 +228,7 @@ fn Search.tune(
 // Annealing leaves amounts that are only roughly right. This settles those of the window's first
 // event, so that a tank isn't given more than will be used, or a little too much for a later bath.
 fn Search.settle(edit self, window: Window) {
-  for tank in 0..@router.day.tanks.size {
+  for tank in @tanks_for(window) {
     (moved, dumped) = @amounts(window, tank)
     if moved == 0 { continue }
     capacity = @router.day.tanks[tank].capacity

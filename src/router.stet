@@ -50,17 +50,32 @@ pub type State {
 pub type Router {
   pub readonly day: Day,
   pub readonly events: List<Event>,
+  pub readonly usable_tanks: List<List<Size>>,  // for each event
   pub readonly typical_liters: Liters,
   received: List<Quality>,  // what each bath was last filled with
   offers: List<Offer> = [],
   blender: Blender,
 }
 
+// Whether an event could ever move water to or from a tank, given its pipes and its step. A tank
+// only holds less than a step if it starts the day that way.
+fn can_use(day: Day, event: Event, t: Size) -> Bool {
+  (bath, tank) = (day.baths[event.bath], day.tanks[t])
+  match event.action {
+    :fill => day.can_draw(bath, t)
+      and (tank.step <= min(tank.capacity, bath.liters) or 0 < tank.holds.liters <= bath.liters)
+    :empty => day.can_save(bath, t) and tank.step <= min(tank.capacity, bath.leaves.liters)
+  }
+}
+
 pub fn Router.new(day: Day) -> Router {
   sizes = day.baths.map(bath => bath.liters).sorted()
+  every_tank: List<Size> = List.filled_by(day.tanks.size, tank => tank)
+  events = day.events()
   Router {
     day,
-    events: day.events(),
+    events,
+    usable_tanks: events.map(event => every_tank.filter(tank => can_use(day, event, tank))),
     typical_liters: if sizes.is_empty() { 0 } else { sizes[sizes.size / 2] },
     received: List.filled(day.baths.size, day.fresh),
     blender: Blender(),
@@ -112,9 +127,10 @@ fn Router.choose_draws(edit self, job: Job, row: [Choice], state: State) {
   bath = @day.baths[@events[job.event].bath]
   unfilled = bath.liters - job.fill.drawn.liters
   @offers.clear()
-  for tank, held in state.tanks {
+  for tank in @usable_tanks[job.event] {
+    held = state.tanks[tank]
     (wanted, quality) = (min(min(held.liters, unfilled), row[tank].moves), held.quality)
-    if wanted == 0 or not @day.can_draw(bath, tank) { continue }
+    if wanted == 0 { continue }
     if not job.may_draw(tank, quality.is_within(bath.limits)) { continue }
 
     at = max(job.ready, state.free_at[tank])
@@ -190,11 +206,12 @@ fn Router.fill(
 fn Router.empty(self, edit job: Job, row: [Choice], edit state: State, emit: fn(Transfer)) -> F64 {
   (b, now) = (@events[job.event].bath, job.ready)
   bath = @day.baths[b]
-  for t in job.turn..@day.tanks.size {
+  for t in @usable_tanks[job.event] {
+    if t < job.turn or row[t].moves == 0 { continue }
     (tank, held) = (@day.tanks[t], state.tanks[t])
     kept = meter.most_kept(row[t].keeps, held.liters, tank.step)
     wanted = min(min(bath.leaves.liters - job.saved, row[t].moves), tank.capacity - kept)
-    if wanted == 0 or not @day.can_save(bath, t) { continue }
+    if wanted == 0 { continue }
 
     // The tank is drained while it would be idle, if there's time, so that the bath needn't wait.
     dumped = held.liters - kept
