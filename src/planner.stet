@@ -156,6 +156,22 @@ fn Search.drop_idle_drains(edit self, window: Window) {
   }
 }
 
+// A blend can spend a fill's liters or minutes on tanks that round down to little, and leaving out
+// one just lets in the next. This has the window's first event draw on each tank alone.
+fn Search.try_one_tank(edit self, window: Window) {
+  if @router.events[window.first].action is :empty { return }
+  var best = @score(window)
+  for tank in @tanks_for(window) {
+    before = copy @choices[window.first]
+    for t, edit choice in @choices[window.first] {
+      choice.moves = if t == tank { max_liters } else { 0 }
+    }
+
+    score = @score(window)
+    if score > best + least_gain { best = score } else { @choices[window.first] = before }
+  }
+}
+
 // Random changes can miss a plain gain. This has the window's first event move all that it can, to
 // or from each tank in turn, and keeps what helps.
 fn Search.try_each_tank(edit self, window: Window) {
@@ -272,6 +288,7 @@ fn Search.improve(edit self, effort: Int) {
   }
 
   @slide(1, far_horizon, (edit state, window) => {
+    state.try_one_tank(window)
     state.try_each_tank(window)
     state.try_draining_sooner(window)
   })

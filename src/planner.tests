@@ -384,6 +384,6 @@ fn most_alone(day: Day, tank: Tank) -> Int {
 
 test "a bath gets as much as any one tank could give it, whatever the others hold" {
   day = one_bath_day(each(0..500))
-  saved = liters_saved(day)
+  saved = day.baths[0].liters - audit(day, plan(day, effort: 1)).fresh_in
   for tank in day.tanks { expect saved >= most_alone(day, tank) }
 }
