@@ -779,3 +779,38 @@ test "salty tanks don't keep a bath from a sweet one" with scenarios {
 
     """
 }
+
+const huge_steps = """
+  \{"fresh": \{"color": 1, "salt": 400, "temp": 25},
+   "tanks": [
+    \{"name": "T", "capacity": 1000000000, "step": 100000000,
+     "holds": \{"liters": 1000000000, "color": 200, "salt": 480, "temp": 30}}],
+   "baths": [
+    \{"name": "a", "start": "06:00", "end": "06:20", "liters": 500000000, "max_color": 1,
+     "max_salt": 400,
+     "leaves": \{"liters": 500000000, "color": 4, "salt": 480, "temp": 30}},
+    \{"name": "b", "start": "06:40", "end": "07:30", "liters": 500000000, "max_color": 5,
+     "max_salt": 3000,
+     "leaves": \{"liters": 500000000, "color": 900, "salt": 30000, "temp": 50}}]}
+  """
+
+test "a tank of a billion liters is drained in its steps" with scenarios {
+  expect printed("-", huge_steps) == """
+    TRANSFERS, IN ORDER
+    Time          Liters  From         To      Tank after  Color  Salt  °C
+    06:00    500,000,000  fresh water  a                       1   400  25
+    06:20  1,000,000,000  T            drain            0
+    06:20    500,000,000  a            T      500,000,000
+    06:40    500,000,000  T            b                0      4   480  30
+    07:30    500,000,000  b            drain
+
+    SAVINGS
+                     Without reuse  With this plan        Saved
+    Fresh water (L)  1,000,000,000     500,000,000  500,000,000  50.0%
+    Heating (kWh)              0.0             0.0          0.0      -
+
+    WATER BALANCE (L)
+    500,000,000 fresh + 1,000,000,000 stored at the start = 1,500,000,000 drained + 0 carried off + 0 still stored
+
+    """
+}
