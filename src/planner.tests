@@ -387,3 +387,38 @@ test "a bath gets as much as any one tank could give it, whatever the others hol
   saved = day.baths[0].liters - audit(day, plan(day, effort: 1)).fresh_in
   for tank in day.tanks { expect saved >= most_alone(day, tank) }
 }
+
+// Returns an amount that's at or near one of the limits, or a round share of the largest.
+fn extreme_liters(edit rng: random.Rng) -> Liters {
+  tenths = max_liters / 10 * (1 + rng.below(9))
+  [1, 2, tenths, tenths + 1, max_liters - 1, max_liters, max_liters][rng.below(7)]
+}
+
+// Most of its tanks start full, so they have to be drained to make way.
+fn with_extreme_sizes(take day: Day, seed: Int) -> Day {
+  var rng = random.new(seed)
+  for edit tank in day.tanks {
+    capacity = extreme_liters(edit rng)
+    liters = if rng.chance(0.7) { capacity } else { min(extreme_liters(edit rng), capacity) }
+    tank = Tank {
+      name: tank.name,
+      capacity,
+      flow: if tank.flow is none { none } else { extreme_liters(edit rng) },
+      step: extreme_liters(edit rng),
+      holds: Water { liters, quality: tank.holds.quality },
+    }
+  }
+
+  for edit one in day.baths {
+    liters = extreme_liters(edit rng)
+    one = Bath { ..one, liters, leaves: Water { liters, quality: one.leaves.quality } }
+  }
+
+  day
+}
+
+test "every day gets a plan that passes the audit, whatever the size of its tanks and steps" {
+  seed = each(0..100)
+  day = with_extreme_sizes(each(random_day(seed, 6), random_day_with_machines(seed, 6)), seed)
+  _ = audit(day, plan(day, effort: 1))
+}
