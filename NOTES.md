@@ -19,6 +19,7 @@
    tank's `flow`, and no tank or machine is in two transfers at once.
 8. A sheet has exactly the whole plan's lines for its machine or tank.
 9. Every transfer into or out of a tank with a `step` is a whole number of steps, or runs that tank dry.
+10. Every valid day gets its instructions, whatever the size of its tanks and steps.
 
 ## Other rules
 - All reuse goes through a tank.

@@ -51,7 +51,7 @@ fn Search.score(edit self, window: Window) -> F64 {
 // Returns the liters that the window's first event moves to or from a tank, and those that are
 // drained from it to make way.
 fn Search.amounts(edit self, window: Window, tank: Size) -> (Liters, Liters) {
-  var moved = 0, dumped = 0, state = copy window.state
+  var moved: Liters = 0, dumped: Liters = 0, state = copy window.state
   end = @router.end_of_overlap(window.first)
   _ = @router.run(@choices, window.first, end, edit state, (event, transfer) => {
     if event != window.first or transfer.tank() != tank { return }
@@ -210,16 +210,10 @@ fn Search.try_draining_sooner(edit self, window: Window) {
   }
 }
 
-// Climbs from one amount to a better one, by steps that shrink to a single liter. `set` puts an
-// amount into the first event's choice for the tank.
-fn Search.tune(
-  edit self,
-  window: Window,
-  tank: Size,
-  start: Liters,
-  most: Liters,
-  set: fn(edit Choice, Liters),
-) {
+// Climbs from one amount to a better one, up to the tank's capacity, by steps that shrink to a
+// single liter. `set` puts an amount into the first event's choice for the tank.
+fn Search.tune(edit self, window: Window, tank: Size, start: Liters, set: fn(edit Choice, Liters)) {
+  most = @router.day.tanks[tank].capacity
   var liters = start, best = @score(window), step = most
   while step > 0 {
     was = liters
@@ -247,11 +241,10 @@ fn Search.settle(edit self, window: Window) {
   for tank in @tanks_for(window) {
     (moved, dumped) = @amounts(window, tank)
     if moved == 0 { continue }
-    capacity = @router.day.tanks[tank].capacity
-    @tune(window, tank, moved, capacity, (edit choice, liters) => choice.moves = liters)
+    @tune(window, tank, moved, (edit choice, liters) => choice.moves = liters)
     if dumped > 0 {
       kept = @choices[window.first][tank].keeps
-      @tune(window, tank, kept, kept + dumped, (edit choice, liters) => choice.keeps = liters)
+      @tune(window, tank, kept, (edit choice, liters) => choice.keeps = liters)
     }
   }
 }
