@@ -222,9 +222,25 @@ fn Blender.solve(edit self, edit offers: [Offer], room: Room, in_order: Bool) {
   }
 }
 
+// Puts first the offers that the bath could take neat, as they came, and then the others that are
+// drawn. Returns where each of those groups ends.
+fn put_neat_first(edit offers: [Offer], limits: Quality) -> (Size, Size) {
+  offers.sort_by(offer => not offer.quality.is_within(limits))
+  neat = offers.count(offer => offer.quality.is_within(limits))
+  var end = neat
+  for index in neat..offers.size {
+    if offers[index].drawn == 0 { continue }
+    offers.swap(end, index)
+    end += 1
+  }
+
+  (neat, end)
+}
+
 // Of the draws that are beyond the bath's limits, each turn goes to the one that needs the least
 // fresh water ahead of it. So sweet water goes in before the salty water that it dilutes.
-fn take_turns(edit draws: [Offer], bath: Bath, earlier: Fill, fresh: Quality) {
+// Returns the fill after them all.
+fn take_turns(edit draws: [Offer], bath: Bath, earlier: Fill, fresh: Quality) -> Fill {
   var fill = earlier
   for turn in 0..draws.size {
     if not draws[turn].quality.is_within(bath.limits) {
@@ -235,6 +251,8 @@ fn take_turns(edit draws: [Offer], bath: Bath, earlier: Fill, fresh: Quality) {
 
     fill = fill.after(draws[turn], bath.limits, fresh)
   }
+
+  fill
 }
 
 // Rounds each draw down to what its meter can show. One that was diluting a later one then does
@@ -248,24 +266,49 @@ fn cut_to_fit(edit draws: [Offer], room: Room, smallest: Int) {
   }
 }
 
-// Returns the most that one draw's pump could move, in the time that the others leave it.
-fn most_in_spare_time(draws: [Offer], index: Size) -> Int {
-  most = draws[index].most_in_time else return draws[index].liters
-  spare = 1.0 - draws.sum(draw => F64(draw.drawn) * draw.time_per_liter())
-  draws[index].drawn + (spare * F64(most) + 1e-6).to_int_clamped(0, most)
+// What some draws leave of a full bath's room, and of its fill's time.
+type Gap { liters: Int, allowances: Amounts, time: F64 }
+
+fn Room.gap_after(self, draws: [Offer]) -> Gap {
+  var gap = Gap { liters: @liters, allowances: @allowances, time: 1.0 }
+  for draw in draws {
+    if draw.drawn == 0 { continue }
+    gap.liters -= draw.drawn
+    gap.time -= F64(draw.drawn) * draw.time_per_liter()
+    for limit, cost in costs(draw.quality, @fresh) { gap.allowances[limit] -= draw.drawn * cost }
+  }
+
+  gap
+}
+
+// Returns the most that a draw could come to if it were given this gap.
+fn Gap.most_for(self, draw: Offer, fresh: Quality) -> Liters {
+  var more = min(@liters, draw.liters - draw.drawn)
+  if draw.most_in_time is some(most) { more = (@time * F64(most) + 1e-6).to_int_clamped(0, more) }
+  for limit, cost in costs(draw.quality, fresh) {
+    if more * cost > @allowances[limit] { more = @allowances[limit] / cost }
+  }
+
+  draw.rounded_down(draw.drawn + more)
 }
 
 // Rounding leaves room in the bath, from a liter to all of it. This gives that to the tanks that
 // can measure it, and first to those that already have a line.
 fn fill_gap(edit draws: [Offer], room: Room, smallest: Int) {
-  if draws.sum(draw => Int(draw.drawn)) == room.liters { return }
+  var gap = room.gap_after(draws)
   for has_line in [true, false] {
     for index in 0..draws.size {
-      (drawn, offered) = (draws[index].drawn, draws[index].liters)
-      if (drawn > 0) != has_line or drawn == offered { continue }
-      most = min(drawn + room.to_raise(draws, index), most_in_spare_time(draws, index))
-      liters = draws[index].rounded_down(min(most, offered))
-      if liters >= smallest { draws[index].drawn = liters }
+      if gap.liters == 0 { return }
+      drawn = draws[index].drawn
+      if (drawn > 0) != has_line or drawn == draws[index].liters { continue }
+
+      // The gap rules out most tanks, without the cost of looking at each line.
+      most = gap.most_for(draws[index], room.fresh)
+      if most <= drawn or most < smallest { continue }
+      liters = draws[index].rounded_down(min(most, drawn + room.to_raise(draws, index)))
+      if liters < smallest { continue }
+      draws[index].drawn = liters
+      gap = room.gap_after(draws)
     }
   }
 }
@@ -282,22 +325,24 @@ pub fn Blender.choose(
   smallest: Int,
 ) {
   room = Room(bath, fill, fresh)
+
+  // One offer needs no blending.
+  if offers.size == 1 {
+    offers[0].drawn = offers[0].liters
+    cut_to_fit(edit offers, room, smallest)
+    return
+  }
+
   @solve(edit offers, room, in_order: false)
 
-  // Water that the bath could take neat goes first. If just one other is drawn, that's the last
-  // line, and the limits on the full bath are enough.
-  offers.sort_by(offer => if offer.quality.is_within(bath.limits) {
-    0
-  } else if offer.drawn > 0 {
-    1
-  } else {
-    2
-  })
-
-  if offers.count(offer => offer.drawn > 0 and not offer.quality.is_within(bath.limits)) > 1 {
-    last = offers.find_last_where(offer => offer.drawn > 0) else panic("two are drawn")
-    take_turns(edit offers[..=last], bath, fill, fresh)
-    @solve(edit offers[..=last], room, in_order: true)
+  // If just one draw is beyond the limits, it's the last line, so those on the full bath are
+  // enough.
+  (neat, end) = put_neat_first(edit offers, bath.limits)
+  if end - neat > 1 {
+    filled = take_turns(edit offers[..end], bath, fill, fresh)
+    if filled.least_fresh > bath.liters - filled.drawn.liters {
+      @solve(edit offers[..end], room, in_order: true)
+    }
   }
 
   cut_to_fit(edit offers, room, smallest)
