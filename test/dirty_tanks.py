@@ -2,8 +2,8 @@
 """Plans days whose tanks hold spent dye, and whose clean rinses could go to a later scour:
 dirty_tanks.py [COUNT].
 
-Dye can always be drained, so the best saving is that of empty tanks: all of the rinses, or all that
-the tanks hold.
+Dye can always be drained, so a day should save what it would with empty tanks. Where that's all of
+the rinses, or all that the tanks hold, it's known without a search.
 """
 import json
 import os
@@ -63,13 +63,6 @@ def separate_jets(count, dyes):
     return day
 
 
-saved = [
-    liters_saved(tanks=[tank("T", 18_000, 50)], baths=gathered([3000] * 6, [8] * 6)),
-    liters_saved(**separate_jets(12, 6)),
-]
-assert saved == [18_000, 36_000], f"these days saved {[int(liters) for liters in saved]}"
-
-
 def drawn_day(rng):
     """Returns a day of jets that each have their own tanks, and the most that it can save."""
     day, best = {"tanks": [], "machines": [], "baths": []}, 0
@@ -95,9 +88,38 @@ def drawn_day(rng):
     return day, best
 
 
-short = []
-for seed in range(int(sys.argv[1]) if sys.argv[1:] else 40):
-    day, best = drawn_day(random.Random(seed))
-    if liters_saved(**day) != best:
-        short.append(seed)
-assert not short, f"the days with these seeds fall short: {short}"
+def mixed_day(rng):
+    """Has rinses, scours and washes in any order, so that its best plan isn't known."""
+    baths = []
+    for turn in range(rng.randint(3, 14)):
+        name, hour, liters = f"Bath {turn}", 1 + turn, rng.choice([1000, 1500, 2400, 3000])
+        rinse = bath(name, hour, liters, {**CLEAN, "color": rng.choice([3, 4, 8])})
+        wash = bath(name, hour, liters, {"color": rng.choice([60, 300]), "salt": 2000, "temp": 50}, rng.choice([50, 150]), 3000)
+        baths.append(rng.choice([rinse, rinse, wash, scour(name, hour, liters * rng.randint(1, 3))]))
+        baths += [bath(f"Dye {turn}.{jet}", hour + 0.5, 1000) for jet in range(rng.choice([0, 2, 8, 12]))]
+
+    tanks = [tank(f"Tank {t}", rng.choice([4000, 9000, 18_000]), rng.choice([50, 300, 4000])) for t in range(rng.randint(1, 2))]
+    return {"tanks": tanks, "baths": baths + [scour("Scour", 20, 9000)]}
+
+
+def saves_the_best(rng):
+    day, best = drawn_day(rng)
+    return liters_saved(**day) == best
+
+
+def saves_as_if_empty(rng):
+    """A plan may give up a few liters to spare a transfer."""
+    day = mixed_day(rng)
+    empty = [{"name": one["name"], "capacity": one["capacity"]} for one in day["tanks"]]
+    return liters_saved(**day) >= liters_saved(tanks=empty, baths=day["baths"]) - 100
+
+
+saved = [
+    liters_saved(tanks=[tank("T", 18_000, 50)], baths=gathered([3000] * 6, [8] * 6)),
+    liters_saved(**separate_jets(12, 6)),
+]
+assert saved == [18_000, 36_000], f"these days saved {[int(liters) for liters in saved]}"
+
+for check in (saves_the_best, saves_as_if_empty):
+    short = [seed for seed in range(int(sys.argv[1]) if sys.argv[1:] else 40) if not check(random.Random(seed))]
+    assert not short, f"{check.__name__}: the days with these seeds fall short: {short}"
