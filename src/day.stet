@@ -70,6 +70,8 @@ pub data Day {
 // Something that does one transfer at a time, by its position in the Day.
 pub type Equipment = tank(Size) | machine(Size)
 
+pub fn Day.every_tank(self) -> List<Size> { List.filled_by(@tanks.size, tank => tank) }
+
 pub fn Day.machine_of(self, bath: Bath) -> read Machine? {
   machines = try @machines
   machines.get(try bath.machine)

@@ -271,6 +271,7 @@ fn Search.slide(edit self, width: Size, horizon: Size, improve: fn(edit Search, 
   }
 }
 
+// Anneals the whole day, and then polishes it.
 fn Search.improve(edit self, effort: Int) {
   for sweep in sweeps {
     @slide(sweep.width, sweep.horizon, (edit state, window) => {
@@ -280,6 +281,11 @@ fn Search.improve(edit self, effort: Int) {
     @slide(1, 1, (edit state, window) => state.drop_idle_drains(window))
   }
 
+  @polish()
+}
+
+// Makes the changes that can be tried one by one, with nothing left to chance.
+fn Search.polish(edit self) {
   @slide(1, far_horizon, (edit state, window) => {
     state.try_one_tank(window)
     state.try_each_tank(window)
@@ -298,18 +304,21 @@ fn attempts(day: Day) -> Int {
   max(80 / (day.baths.size + 5), 1)
 }
 
-// The time that it takes is in proportion to `effort`.
-pub fn plan(day: Day, effort: Int = 10) -> List<Transfer> {
+fn Search.score_of_day(edit self) -> F64 {
+  count = @choices.size
+  @score(Window { first: 0, end: count, horizon: count, state: @router.opening_state() })
+}
+
+// Returns the best of several searches.
+fn search_day(day: Day, effort: Int) -> Search {
   router = Router(day)
   var best_choices = router.usual_choices(), best = -F64.infinity()
-  count = best_choices.size
-  whole_day = Window { first: 0, end: count, horizon: count, state: router.opening_state() }
   var search = Search { choices: [], router }
   if not day.tanks.is_empty() {
     for _ in 0..attempts(day) {
       search.choices = search.router.usual_choices()
       search.improve(effort)
-      score = search.score(whole_day)
+      score = search.score_of_day()
       if score > best + least_gain {
         best = score
         best_choices = search.choices
@@ -317,5 +326,57 @@ pub fn plan(day: Day, effort: Int = 10) -> List<Transfer> {
     }
   }
 
-  search.router.transfers(best_choices)
+  search.choices = best_choices
+  search
+}
+
+// Whether a tank starts the day with water that none of its baths could take neat.
+fn is_spent(day: Day, t: Size) -> Bool {
+  holds = day.tanks[t].holds
+  holds.liters > 0
+    and not day.baths.any(bath => day.can_draw(bath, t) and holds.quality.is_within(bath.limits))
+}
+
+// Returns the first event that saves in a tank.
+fn Search.first_save(edit self, tank: Size) -> Size? {
+  var first: Size? = none, state = @router.opening_state()
+  _ = @router.run(@choices, 0, @choices.size, edit state, (event, transfer) => {
+    if first is none and transfer.target == :tank(tank) { first = event }
+  })
+
+  first
+}
+
+// Plans the day as if these tanks began empty, and then drains each ahead of its first save.
+fn search_without(spent: [Size], day: Day, effort: Int) -> Search {
+  var emptied = copy day
+  for t in spent { emptied.tanks[t].holds.liters = 0 }
+  var search = search_day(emptied, effort)
+  for t in spent {
+    first = search.first_save(t)
+    for edit row in search.choices[..first else search.choices.size] {
+      row[t] = Choice { moves: 0 }
+    }
+
+    if first is some(event) { search.choices[event][t].keeps = 0 }
+  }
+
+  search.router = Router(day)
+  search.polish()
+  search
+}
+
+// The time that it takes is in proportion to `effort`.
+pub fn plan(day: Day, effort: Int = 10) -> List<Transfer> {
+  var search = search_day(day, effort)
+
+  // Spent water hides the gain from every save in its tank, and a plan that has grown up around it
+  // is hard to mend. So the day is also planned without it.
+  spent = day.every_tank().filter(t => is_spent(day, t))
+  if not spent.is_empty() {
+    var other = search_without(spent, day, effort)
+    if other.score_of_day() > search.score_of_day() + least_gain { search = other }
+  }
+
+  search.router.transfers(search.choices)
 }

@@ -70,12 +70,11 @@ fn can_use(day: Day, event: Event, t: Size) -> Bool {
 
 pub fn Router.new(day: Day) -> Router {
   sizes = day.baths.map(bath => bath.liters).sorted()
-  every_tank: List<Size> = List.filled_by(day.tanks.size, tank => tank)
   events = day.events()
   Router {
     day,
     events,
-    usable_tanks: events.map(event => every_tank.filter(tank => can_use(day, event, tank))),
+    usable_tanks: events.map(event => day.every_tank().filter(tank => can_use(day, event, tank))),
     typical_liters: if sizes.is_empty() { 0 } else { sizes[sizes.size / 2] },
     received: List.filled(day.baths.size, day.fresh),
     blender: Blender(),

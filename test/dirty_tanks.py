@@ -103,8 +103,10 @@ def mixed_day(rng):
 
 
 def saves_the_best(rng):
+    """That's so even if each jet has a sample that could take the dye neat, but is too small to matter."""
     day, best = drawn_day(rng)
-    return liters_saved(**day) == best
+    samples = [{**bath(f"{jet['name']} sample", 1, 1, DYE, 3000, 45000), "machine": jet["name"]} for jet in day["machines"]]
+    return liters_saved(**day) == best <= liters_saved(**{**day, "baths": day["baths"] + samples})
 
 
 def saves_as_if_empty(rng):
