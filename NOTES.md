@@ -1,10 +1,7 @@
 # Notes
 
 ## Open questions
-- **What if a bath can't take a tank's dregs?** The odd liters may put it beyond a limit, overfill it or
-  need a minute that it doesn't have. Here the draw then stops a step sooner, so that it leaves no dregs
-  either: from 1,230 L in steps of 50, a bath of 1,200 L gets 1,150, and 80 stay. With a step of 1,000 it
-  gets nothing. Should it take its 1,200 instead, and leave the 30?
+None.
 
 ## Rules that must always hold
 1. Fresh water in, with any that the tanks began with, equals water drained, carried off or still
@@ -19,6 +16,8 @@
    tank's `flow`, and no tank or machine is in two transfers at once.
 8. A sheet has exactly the whole plan's lines for its machine or tank.
 9. Every transfer into or out of a tank with a `step` is a whole number of steps, or runs that tank dry.
+   A draw or a drain leaves it dry, or with at least one step. So where a bath can't take the dregs,
+   because of a limit, its size or its minutes, the draw stops a step sooner.
 10. Every valid day gets its instructions, whatever the size of its tanks and steps.
 
 ## Other rules
@@ -38,8 +37,8 @@
 - A tank is only drained to make way for a save, and that line serves the same end. It's timed to
   finish just as the save can begin, which may be well before the first bath of the day. It's only
   on that tank's sheet.
-- A draw or a drain leaves a tank dry, or with at least one step. Dregs get no line just to be rid of
-  them, so a tank that starts with less than a step keeps it until a bath uses it or it's in a save's way.
+- Dregs get no line just to be rid of them, so a tank that starts with less than a step keeps it until a
+  bath uses it or it's in a save's way.
 - Used water is at least as hot as stated, and a bath never cools it by more than it does on fresh. So
   one that's heated to 80 °C and leaves at 75 is taken to leave at 85 if it's filled at 90. A
   rinse that towels warm from 25 °C to 60 is taken to leave at 60, whether it's filled at 5 or at 60.

@@ -814,3 +814,34 @@ test "a tank of a billion liters is drained in its steps" with scenarios {
 
     """
 }
+
+const dregs_that_overfill = """
+  \{"fresh": \{"color": 1, "salt": 400, "temp": 25},
+   "tanks": [
+    \{"name": "Tank A", "capacity": 5000, "step": 50,
+     "holds": \{"liters": 1230, "color": 4, "salt": 480, "temp": 30}}],
+   "baths": [
+    \{"name": "Scour", "start": "07:00", "end": "07:50", "liters": 1200, "max_color": 150,
+     "max_salt": 3000,
+     "leaves": \{"liters": 1200, "color": 900, "salt": 30000, "temp": 50}}]}
+  """
+
+test "a draw stops a step sooner if the dregs would overfill its bath" with scenarios {
+  expect printed("-", dregs_that_overfill) == """
+    TRANSFERS, IN ORDER
+    Time   Liters  From         To     Tank after  Color   Salt    °C
+    07:00      50  fresh water  Scour
+    07:00   1,150  Tank A       Scour          80  3.875  476.6  29.7
+    07:50   1,200  Scour        drain
+
+    SAVINGS
+                     Without reuse  With this plan  Saved
+    Fresh water (L)          1,200              50  1,150  95.8%
+    Heating (kWh)              0.0             0.0    0.0      -
+
+    WATER BALANCE (L)
+    50 fresh + 1,230 stored at the start = 1,200 drained + 0 carried off + 80 still stored
+    Tank A is left with 80 L: color 4, salt 480, 30 °C
+
+    """
+}
