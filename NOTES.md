@@ -28,8 +28,9 @@ None.
 - An emptied tank is taken to be clean, whatever it last held.
 - Lines are in order of Time, and within a minute, in the order of the starts and ends that they serve.
   Ends come before starts of the same minute, so that water can be used at once.
-- A bath gets its fresh water first, then tanks that are within its limits, and then the others. Each
-  tank is judged by what it holds when it's drawn, so one that's refilled meanwhile may be drawn twice.
+- A bath gets its fresh water first, then tanks that are within its limits, in the file's order, and
+  then the others, usually starting with the one that needs the least fresh water ahead of it. Each tank
+  is judged by what it holds when it's drawn, so one that's refilled meanwhile may be drawn twice.
 - An emptying saves first, in the order of the file's tanks, and drains last.
 - A bath's transfer begins as soon as the bath's previous line has ended and its tank is free.
 - Tanks are first come, first served, and none is kept idle for a bath. A bath asks for a tank once its

@@ -68,7 +68,7 @@ A tank may start with any amount, but no draw or drain leaves it with less than 
 steps of 50, a bath gets all 1,230, or 1,150 at most. It stops at 1,150 if the whole would put it beyond
 a limit, overfill it or take too long. Nothing is saved in a tank whose step is larger than its capacity.
 
-Steps of 50 L cost a six-jet day about half a point of its saving, such as 54.4% in place of 55.1%, and
+Steps of 50 L cost a six-jet day about half a point of its saving, such as 54.3% in place of 54.9%, and
 no more time. Steps of 500 L cost it about six points.
 
 ## The day's file
@@ -92,8 +92,8 @@ It's JSON, as in [examples/morning.json](examples/morning.json). `-` reads it fr
 Liters are whole, temperatures are in °C, and other figures may have three decimal places. Color and
 salt can be in any units that mix in proportion, such as Pt-Co and mg/L. **Plans go right up to the
 limits, so put your margin of safety in them.** Tanks are taken to be well stirred and to keep their
-heat, so the heating saved is a best case. A bath is within its limits after every line of its fill, and
-not only once it's full, so keep to the order of the lines. Fresh water goes in first.
+heat, so the heating saved is a best case. A bath is within its limits after every line of its fill, so
+long as the lines are carried out in order, with the fresh water first.
 
 **A rinse that's filled warm may leave hotter than planned,** so that needs a margin too. One that hot
 towels warm from 25 °C to 60 is taken to leave at 60 even if it's filled at 60. It may really reach 80,
@@ -103,11 +103,17 @@ and take a later bath past its `max_temp`.
 A search chooses what goes into each tank and when to drain one, and a small linear program finds each
 bath's blend. Saving water comes first, and sparing heat adds to a plan's score. The plan is good, but
 isn't always the best possible. The same file always gives the same plan. A day of 330 baths and four
-tanks takes about 5 seconds, and one of 1,660 baths and six tanks about 50. Pumps roughly double that,
-and a six-jet day with pumps takes about 3 seconds.
+tanks takes about 6 seconds, and one of 1,660 baths and six tanks about 85. Pumps roughly double that,
+and a six-jet day with pumps takes 3 or 4 seconds.
+
+If a tank starts with water that no bath could take neat, the day is also planned as if that were
+drained ahead of the tank's first save, and the better plan is printed. That takes twice as long.
 
 Amounts are rounded to their tanks' steps before a plan is scored, so the search chooses with the steps
-in view.
+in view. What one tank's steps leave unfilled is offered to the others.
+
+A bath may blend tanks that are each beyond its limits, such as hot clear water with cold tinted water,
+if every line leaves it within them.
 
 With pumps, baths get each tank in the order that they ask for it. A fill is blended one pump at a
 time, and never counts on a later tank to dilute it.
@@ -116,8 +122,7 @@ time, and never counts on a later tank to dilute it.
 **Checked on every run.** The search isn't proved. Its plan goes through an audit (src/mill.stet), and
 the program stops without instructions if that fails. It's proved that only an audited plan is written
 up, and that a run which plans a day and exits with 0 has printed the whole of its report or sheet.
-It isn't proved that a valid day gets a plan, or that the plan saves any water. REVIEWS.md has a valid
-day that stops with exit code 101, and another whose plan leaves clean water unused.
+It isn't proved that a valid day gets a plan, or that the plan saves any water.
 
 **Proved of any plan that passes the audit,** for the day as it was read:
 
@@ -163,13 +168,15 @@ percentages, the balance and the tanks' leftovers, though the numbers behind tho
   baths from being in one machine at once.
 - That `--sheet` picks the machine or tank that's named, and the sheet's title.
 - The printed page. A separate script (test/replay.py) carries out whole printed days, and checks every
-  figure to its last digit. It gets eight ordinary days, four of them with pumps and two with steps,
+  figure to its last digit. It gets nine ordinary days, five of them with pumps and three with steps,
   and 150 small, odd ones, with `max_temp`, names in Urdu and tanks that start with water. Each odd day
   is run again from its own printed leftovers, then on machines, with a sheet, and then with steps.
 - The order of a fill's lines, of an emptying's, and of those within a minute.
 - That a bath's transfer begins as soon as its tank and machine are free.
 - That the search finishes and its plan passes the audit, so that a valid day gets its instructions.
+  The days that are drawn for that include tanks, steps, pumps and baths of up to a billion liters.
 - How good the plans are. Tiny days, with and without a pump or a step, are compared with an exhaustive
-  search, and days with long waits (test/long_waits.py) with their known best. The ordinary days have
-  floors on the water and the heat that they save. So does a day of 1,661 baths, in slow/large_day.sh,
-  which is run by hand.
+  search, and days with long waits (test/long_waits.py) with their known best. Days whose tanks start
+  with spent dye (test/dirty_tanks.py) have to save what they would with empty ones, and a lone bath has
+  to get as much as any one tank could give it. The ordinary days have floors on the water and the heat
+  that they save. So does a day of 1,661 baths, in slow/large_day.sh, which is run by hand.

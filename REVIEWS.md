@@ -1,5 +1,8 @@
 # Reviews
 
+These are as they were written. Bugs 1 to 4 have since been fixed, and a bath is now within its limits
+while it fills. The owner has accepted the other gaps as they are.
+
 ## 2027-01-09, of 4a06bfb (tanks with steps)
 
 ### Bugs, worst first

@@ -1,5 +1,5 @@
 #!/bin/sh
-# Plans 1,661 baths on 60 machines, which takes about a minute. PROGRAM is the built program.
+# Plans 1,661 baths on 60 machines, which takes about 90 seconds. PROGRAM is the built program.
 set -eu
 helpers=$(dirname "$0")/../test
 work=$(mktemp -d)

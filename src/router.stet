@@ -36,7 +36,7 @@ type Job {
   ready: Minute,             // when its machine is free for the next transfer
   turn: Size = 0,            // how far it has got through the file's tanks
   fill: Fill = Fill {},      // what a fill has taken from them
-  blended: List<Size> = [],  // those of them that were beyond its limits
+  blended: List<Size> = [],  // the tanks that it drew on though they were beyond its limits
   saved: Liters = 0,         // what an emptying has given them
 }
 

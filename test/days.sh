@@ -32,7 +32,7 @@ check_day six-jets.json 54 36
 python3 "$here/make_day.py" 6 4 5 300 > slow-pumps.json
 check_day slow-pumps.json 41 30
 
-# Steps of 50 liters cost little. With none, these days save 55% and 54% of the water.
+# Steps of 50 liters cost little. With none, these days save 55% of the water.
 python3 "$here/make_day.py" 6 3 1 800 50 > six-jets-in-steps.json
 check_day six-jets-in-steps.json 53 35
 python3 "$here/make_day.py" 6 3 1 0 50 > steps-without-pumps.json
