@@ -5,7 +5,6 @@
 // The bath has to be within its limits after every line. Fresh water goes in first, so each liter
 // that's drawn later leaves one liter less of it to dilute the earlier lines.
 
-import arrays
 import ./day { Bath, Step }
 import ./meter
 import ./water { Liters, Mixture, Quality }
@@ -39,12 +38,12 @@ fn costs(quality: Quality, fresh: Quality) -> Amounts {
   [quality.color - fresh.color, quality.salt - fresh.salt, quality.temp - fresh.temp]
 }
 
-// How far water is beyond each limit, in liters times a level.
-fn excesses(mixture: Mixture, limits: Quality) -> Amounts {
+// How far water is from each limit, in liters times a level. It's negative beyond that limit.
+fn allowances(mixture: Mixture, limits: Quality) -> Amounts {
   [
-    mixture.color - mixture.liters * limits.color,
-    mixture.salt - mixture.liters * limits.salt,
-    mixture.heat - mixture.liters * limits.temp,
+    mixture.liters * limits.color - mixture.color,
+    mixture.liters * limits.salt - mixture.salt,
+    mixture.liters * limits.temp - mixture.heat,
   ]
 }
 
@@ -57,9 +56,12 @@ pub data Fill {
 pub fn Fill.after(self, draw: Offer, limits: Quality, fresh: Quality) -> Fill {
   (drawn, margins) = (@drawn.plus(draw.drawn, draw.quality), costs(limits, fresh))
   var least_fresh = @least_fresh
-  for limit, excess in excesses(drawn, limits) {
-    if excess <= 0 { continue }
-    needed = if margins[limit] > 0 { excess.ceil_div(margins[limit]) } else { Int.max_value() }
+  for limit, allowance in allowances(drawn, limits) {
+    if allowance >= 0 { continue }
+
+    // No amount of fresh water helps if that's at the limit itself.
+    margin = margins[limit]
+    needed = if margin > 0 { (-allowance).ceil_div(margin) } else { Int.max_value() }
     least_fresh = max(least_fresh, needed)
   }
 
@@ -84,7 +86,7 @@ fn Room.new(bath: Bath, fill: Fill, fresh: Quality) -> Room {
     fresh,
     margins: costs(bath.limits, fresh),
     liters: bath.liters - fill.drawn.liters - fill.least_fresh,
-    allowances: arrays.map(excesses(fill.topped_up(bath, fresh), bath.limits), excess => -excess),
+    allowances: allowances(fill.topped_up(bath, fresh), bath.limits),
   }
 }
 
