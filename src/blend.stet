@@ -294,24 +294,35 @@ fn Gap.most_for(self, draw: Offer, fresh: Quality) -> Liters {
   draw.rounded_down(draw.drawn + more)
 }
 
+// Gives one draw as much of the gap as it can take, and returns whether that's any.
+fn Gap.give(edit self, edit draws: [Offer], index: Size, room: Room, smallest: Int) -> Bool {
+  (drawn, least) = (draws[index].drawn, max(draws[index].drawn + 1, smallest))
+  if drawn + @liters < least or draws[index].liters < least { return false }
+
+  // The gap rules out most tanks, without the cost of looking at each line.
+  most = @most_for(draws[index], room.fresh)
+  if most < least { return false }
+  liters = draws[index].rounded_down(min(most, drawn + room.to_raise(draws, index)))
+  if liters < least { return false }
+
+  draws[index].drawn = liters
+  self = room.gap_after(draws)
+  true
+}
+
 // Rounding leaves room in the bath, from a liter to all of it. This gives that to the tanks that
 // can measure it, and first to those that already have a line.
 fn fill_gap(edit draws: [Offer], room: Room, smallest: Int) {
   var gap = room.gap_after(draws)
-  for has_line in [true, false] {
-    for index in 0..draws.size {
-      if gap.liters == 0 { return }
-      drawn = draws[index].drawn
-      if (drawn > 0) != has_line or drawn == draws[index].liters { continue }
+  for index in 0..draws.size {
+    if draws[index].drawn > 0 { _ = gap.give(edit draws, index, room, smallest) }
+  }
 
-      // The gap rules out most tanks, without the cost of looking at each line.
-      most = gap.most_for(draws[index], room.fresh)
-      if most <= drawn or most < smallest { continue }
-      liters = draws[index].rounded_down(min(most, drawn + room.to_raise(draws, index)))
-      if liters < smallest { continue }
-      draws[index].drawn = liters
-      gap = room.gap_after(draws)
-    }
+  // A new line of sweet water may make room for a tank that was passed over.
+  var next = 0
+  while next < draws.size {
+    is_added = draws[next].drawn == 0 and gap.give(edit draws, next, room, smallest)
+    next = if is_added { 0 } else { next + 1 }
   }
 }
 

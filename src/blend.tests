@@ -148,6 +148,11 @@ test "no choice of whole liters does much better" (
   }
 }
 
+test "a line that's added to a blend can make room for another" {
+  offers = [offer(30, quality(0, 10)), offer(5, quality(0, 6)), in_steps(10, 15, quality(0, 0))]
+  expect drawn(offers, bath(6, 40, limits(5, 7)), quality(5, 5)).all(liters => liters > 0)
+}
+
 test "what one tank can't measure is left for the others" (
   waters: [(Small, Small, Small, Small); 4],
   margins: (Small, Small),
