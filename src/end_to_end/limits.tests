@@ -1,7 +1,7 @@
 // A bath is within its limits after every line of its fill.
 
-import server/scenarios
-import ../main { printed }
+import server/scenarios { CommandResult }
+import ../main { outcome, printed }
 
 const scalding_tank = """
   \{"fresh": \{"color": 1, "salt": 400, "temp": 25},
@@ -106,4 +106,95 @@ test "salty tanks don't keep a bath from a sweet one" with scenarios {
     B is left with 3,000 L: color 2, salt 2900, 25 °C
 
     """
+}
+
+const night_shift = """
+  \{"fresh": \{"color": 1, "salt": 400, "temp": 25},
+   "tanks": [
+    \{"name": "Tank A", "capacity": 5000}],
+   "baths": [
+    \{"name": "Hot wash", "start": "23:30", "end": "23:55", "liters": 3000,
+     "max_color": 1, "max_salt": 400,
+     "leaves": \{"liters": 3000, "color": 4, "salt": 480, "temp": 75}},
+    \{"name": "Cold rinse", "start": "24:10", "end": "24:25", "liters": 2000,
+     "max_color": 10, "max_salt": 1000, "max_temp": 45,
+     "leaves": \{"liters": 2000, "color": 3000, "salt": 45000, "temp": 40}}]}
+  """
+
+test "a night shift's bath gets hot water only up to its max_temp" with scenarios {
+  expect printed("-", night_shift) == """
+    TRANSFERS, IN ORDER
+    Time   Liters  From         To          Tank after  Color  Salt  °C
+    23:30   3,000  fresh water  Hot wash                    1   400  25
+    23:55     800  Hot wash     Tank A             800
+    23:55   2,200  Hot wash     drain
+    24:10   1,200  fresh water  Cold rinse
+    24:10     800  Tank A       Cold rinse           0    2.2   432  45
+    24:25   2,000  Cold rinse   drain
+
+    SAVINGS
+                     Without reuse  With this plan  Saved
+    Fresh water (L)          5,000           4,200    800  16.0%
+    Heating (kWh)              0.0             0.0    0.0      -
+
+    WATER BALANCE (L)
+    4,200 fresh = 4,200 drained + 0 carried off + 0 still stored
+
+    """
+}
+
+const three_salty_rinses = """
+  \{"fresh": \{"color": 1, "salt": 400, "temp": 25},
+   "tanks": [
+    \{"name": "Tank A", "capacity": 1000}],
+   "baths": [
+    \{"name": "First rinse", "start": "06:00", "end": "06:20", "liters": 1000,
+     "max_color": 1, "max_salt": 400,
+     "leaves": \{"liters": 1000, "color": 1, "salt": 900, "temp": 25}},
+    \{"name": "Second rinse", "start": "07:00", "end": "07:20", "liters": 1000,
+     "max_color": 5, "max_salt": 900,
+     "leaves": \{"liters": 1000, "color": 1, "salt": 900, "temp": 25}},
+    \{"name": "Third rinse", "start": "08:00", "end": "08:20", "liters": 1000,
+     "max_color": 5, "max_salt": 900,
+     "leaves": \{"liters": 1000, "color": 1, "salt": 900, "temp": 25}}]}
+  """
+
+test "salt that passes through one bath counts against the next one's limit" with scenarios {
+  expect printed("day.json", three_salty_rinses) == """
+    TRANSFERS, IN ORDER
+    Time   Liters  From          To            Tank after  Color  Salt  °C
+    06:00   1,000  fresh water   First rinse                   1   400  25
+    06:20   1,000  First rinse   Tank A             1,000
+    07:00   1,000  Tank A        Second rinse           0      1   900  25
+    07:20     500  Second rinse  Tank A               500
+    07:20     500  Second rinse  drain
+    08:00     500  fresh water   Third rinse
+    08:00     500  Tank A        Third rinse            0      1   900  25
+    08:20   1,000  Third rinse   drain
+
+    SAVINGS
+                     Without reuse  With this plan  Saved
+    Fresh water (L)          3,000           1,500  1,500  50.0%
+    Heating (kWh)              0.0             0.0    0.0      -
+
+    WATER BALANCE (L)
+    1,500 fresh = 1,500 drained + 0 carried off + 0 still stored
+
+    """
+}
+
+const saltless_dye = """
+  \{"fresh": \{"color": 1, "salt": 400, "temp": 25},
+   "tanks": [],
+   "baths": [
+    \{"name": "Sky blue dye", "start": "07:00", "end": "08:30", "liters": 2400,
+     "max_color": 3, "max_salt": 399,
+     "leaves": \{"liters": 2400, "color": 3000, "salt": 45000, "temp": 40}}]}
+  """
+
+test "a bath that can't stand fresh water is refused" with scenarios {
+  expect outcome("day.json", saltless_dye) == CommandResult {
+    exit_code: 1,
+    stderr: "rinse: bath \"Sky blue dye\": even fresh water is beyond its max_salt\n",
+  }
 }
