@@ -7,8 +7,9 @@ const sample = """
               "leaves": \{"liters": 800, "color": 40, "salt": 2000, "temp": 55.5}}]}
   """
 
-fn refusal(part: Str, replacement: Str) -> Text {
-  _ = parse(sample.replace(part, replacement)) catch e { return e.message }
+// Returns why a day's file is refused once `part` of it has been replaced, or else "accepted".
+fn refusal(source: Str, part: Str, replacement: Str) -> Text {
+  _ = parse(source.replace(part, replacement)) catch e { return e.message }
   "accepted"
 }
 
@@ -36,53 +37,60 @@ test "the limit on temperature has a safe default" {
 }
 
 test "a time must be a time" {
-  expect refusal("6:05", each("", "6", "6:5", "6:60", "48:00", "+6:05", "006:05", "6:05:00"))
-    == `bath "Scour": start must be a time from 00:00 to 47:59`
-  expect refusal("25:30", "late") == `bath "Scour": end must be a time from 00:00 to 47:59`
-  expect refusal("25:30", each("06:05", "01:00"))
+  expect refusal(
+    sample,
+    "6:05",
+    each("", "6", "6:5", "6:60", "48:00", "+6:05", "006:05", "6:05:00"),
+  ) == `bath "Scour": start must be a time from 00:00 to 47:59`
+  expect refusal(sample, "25:30", "late") == `bath "Scour": end must be a time from 00:00 to 47:59`
+  expect refusal(sample, "25:30", each("06:05", "01:00"))
     == `bath "Scour": it must end after its start at 06:05 (write 1 a.m. tomorrow as 25:00)`
 }
 
 test "water can't come from nowhere" {
-  expect refusal("800", "1001") == `bath "Scour": it leaves more water than it takes`
-  expect refusal("500", "19") == `tank "A": it holds more than its capacity`
+  expect refusal(sample, "800", "1001") == `bath "Scour": it leaves more water than it takes`
+  expect refusal(sample, "500", "19") == `tank "A": it holds more than its capacity`
 }
 
 test "a bath has to tolerate fresh water" {
-  expect refusal("7.5", "1") == "accepted"
-  expect refusal("7.5", "0.999") == `bath "Scour": even fresh water is beyond its max_color`
-  expect refusal("900", "299") == `bath "Scour": even fresh water is beyond its max_salt`
-  expect refusal(`"heat_to": 60`, `"max_temp": 24`)
+  expect refusal(sample, "7.5", "1") == "accepted"
+  expect refusal(sample, "7.5", "0.999") == `bath "Scour": even fresh water is beyond its max_color`
+  expect refusal(sample, "900", "299") == `bath "Scour": even fresh water is beyond its max_salt`
+  expect refusal(sample, `"heat_to": 60`, `"max_temp": 24`)
     == `bath "Scour": even fresh water is beyond its max_temp`
 }
 
 test "names can't be confused" {
-  expect refusal("Scour", "a") == `the name "a" is already in use`
-  expect refusal("Scour", "Drain") == `the name "Drain" is already in use`
-  expect refusal("Scour", each(" ", `a\nb`, `a\u001b`, `\u200ea`))
+  expect refusal(sample, "Scour", "a") == `the name "a" is already in use`
+  expect refusal(sample, "Scour", "Drain") == `the name "Drain" is already in use`
+  expect refusal(sample, "Scour", each(" ", `a\nb`, `a\u001b`, `\u200ea`))
     == `"baths[0].name": must be one line of text, not blank, and with no direction marks`
 }
 
 test "names that would be printed alike can't be used" {
-  expect refusal("Scour", each("fresh  water", `fresh\u00a0water`, `drain\u200b`, `\u00adA`))
-    .ends_with("is already in use")
-  expect refusal("Scour", `\u200b`)
+  expect refusal(
+    sample,
+    "Scour",
+    each("fresh  water", `fresh\u00a0water`, `drain\u200b`, `\u00adA`),
+  ).ends_with("is already in use")
+  expect refusal(sample, "Scour", `\u200b`)
     == `"baths[0].name": must be one line of text, not blank, and with no direction marks`
-  expect refusal("Scour", each("freshwater", "A 1", `رنگ\u200cکاری`)) == "accepted"
+  expect refusal(sample, "Scour", each("freshwater", "A 1", `رنگ\u200cکاری`)) == "accepted"
 }
 
 test "a misspelled limit or a number out of range is refused by name" {
-  expect refusal("heat_to", "max_tmp").contains("max_tmp")
-  expect refusal("1000", each("0", "1.5", "1000000001")).contains("baths[0].liters")
-  expect refusal("900", each("-1", "900.0001", "1000001")).contains("baths[0].max_salt")
-  expect refusal("55.5", "101").contains("baths[0].leaves.temp")
+  expect refusal(sample, "heat_to", "max_tmp").contains("max_tmp")
+  expect refusal(sample, "1000", each("0", "1.5", "1000000001")).contains("baths[0].liters")
+  expect refusal(sample, "900", each("-1", "900.0001", "1000001")).contains("baths[0].max_salt")
+  expect refusal(sample, "55.5", "101").contains("baths[0].leaves.temp")
 }
 
 test "a tank may start with anything that yesterday could leave in it" {
-  expect refusal(`"color": 3,`, each(`"color": 1019549.778,`, `"color": 2000000,`)) == "accepted"
-  expect refusal("400", "2000000") == "accepted"
-  expect refusal("400", "2000000.001").contains("tanks[0].holds.salt")
-  expect refusal("2000", "1000000.001").contains("baths[0].leaves.salt")
+  expect refusal(sample, `"color": 3,`, each(`"color": 1019549.778,`, `"color": 2000000,`))
+    == "accepted"
+  expect refusal(sample, "400", "2000000") == "accepted"
+  expect refusal(sample, "400", "2000000.001").contains("tanks[0].holds.salt")
+  expect refusal(sample, "2000", "1000000.001").contains("baths[0].leaves.salt")
 }
 
 // The rinse starts just as the scour has been emptied, and is just long enough to be filled.
@@ -102,11 +110,6 @@ const with_machines = """
      "max_color": 9, "max_salt": 900, "leaves": \{"liters": 9, "color": 4, "salt": 400, "temp": 25}}]}
   """
 
-fn machine_refusal(part: Str, replacement: Str) -> Text {
-  _ = parse(with_machines.replace(part, replacement)) catch e { return e.message }
-  "accepted"
-}
-
 test "machines are read, and a bath's is matched as names are compared" {
   day = parse(with_machines)
   expect day.baths.map(bath => bath.machine) == [0, 1, 0]
@@ -115,38 +118,39 @@ test "machines are read, and a bath's is matched as names are compared" {
 }
 
 test "a bath names a machine if the day has them, and only then" {
-  expect machine_refusal(`"machine": "Jet 2",`, "") == `bath "Dye": it must name its machine`
+  expect refusal(with_machines, `"machine": "Jet 2",`, "") == `bath "Dye": it must name its machine`
   name = each("Jet 3", "Tank A", "")
-  expect machine_refusal(`"machine": "Jet 2"`, "\"machine\": \"{name}\"")
+  expect refusal(with_machines, `"machine": "Jet 2"`, "\"machine\": \"{name}\"")
     == "bath \"Dye\": there's no machine named \"{name}\""
-  expect refusal(`"baths"`, `"machines": [], "baths"`) == `bath "Scour": it must name its machine`
-  expect refusal(`"start"`, `"machine": "Jet 1", "start"`)
+  expect refusal(sample, `"baths"`, `"machines": [], "baths"`)
+    == `bath "Scour": it must name its machine`
+  expect refusal(sample, `"start"`, `"machine": "Jet 1", "start"`)
     == `bath "Scour": it names a machine, but the day has no machines`
 }
 
 test "a machine's name is its own" {
-  expect machine_refusal("Jet 2", each("jet 1", "tank a", "rinse", "Drain", "fresh water"))
+  expect refusal(with_machines, "Jet 2", each("jet 1", "tank a", "rinse", "Drain", "fresh water"))
     .ends_with("is already in use")
-  expect machine_refusal("Jet 2", " ").starts_with(`"machines[1].name": must be one line`)
+  expect refusal(with_machines, "Jet 2", " ").starts_with(`"machines[1].name": must be one line`)
 }
 
 test "a machine's minutes are whole, and 0 or more" {
-  expect machine_refusal("59", each("-1", "1.5")).contains("machines[1].empty_minutes")
-  expect machine_refusal(`"fill_minutes": 0,`, each("", `"fill_minutes": -1,`))
+  expect refusal(with_machines, "59", each("-1", "1.5")).contains("machines[1].empty_minutes")
+  expect refusal(with_machines, `"fill_minutes": 0,`, each("", `"fill_minutes": -1,`))
     .contains("fill_minutes")
 }
 
 test "a machine has time to fill and empty each bath" {
-  expect machine_refusal("06:45", "06:44")
+  expect refusal(with_machines, "06:45", "06:44")
     == `bath "Rinse": it's shorter than the fill_minutes of "Jet 1"`
-  expect machine_refusal("59", each("60", "9223372036854775807"))
+  expect refusal(with_machines, "59", each("60", "9223372036854775807"))
     == `bath "Dye": the empty_minutes of "Jet 2" run past 47:59`
 }
 
 test "a machine holds one bath at a time" {
-  expect machine_refusal("06:35", each("06:34", "06:01"))
+  expect refusal(with_machines, "06:35", each("06:34", "06:01"))
     == `bath "Rinse": it starts before 06:35, when "Jet 1" has emptied "Scour"`
-  expect machine_refusal("06:35", each("06:00", "05:00"))
+  expect refusal(with_machines, "06:35", each("06:00", "05:00"))
     == `bath "Scour": it starts before 06:50, when "Jet 1" has emptied "Rinse"`
 }
 
@@ -157,9 +161,9 @@ test "a missing list of tanks means all of them, and an empty one none" {
 }
 
 test "a list has only tanks, and each just once" {
-  expect machine_refusal("tank  b", "Jet 1")
+  expect refusal(with_machines, "tank  b", "Jet 1")
     == `machine "Jet 2": draws_from has "Jet 1", which isn't a tank`
-  expect machine_refusal("[]", `["Tank A", "Tank B", "TANK A"]`)
+  expect refusal(with_machines, "[]", `["Tank A", "Tank B", "TANK A"]`)
     == `machine "Jet 2": saves_to has "TANK A" twice`
 }
 
@@ -172,9 +176,9 @@ test "a machine or a tank is found as names are compared" {
 
 test "a flow is 1 to a billion, and only for a day with machines" {
   expect parse(with_machines).tanks.map(tank => tank.flow) == [none, 77]
-  expect machine_refusal("77", each("1", "1000000000")) == "accepted"
-  expect machine_refusal("77", each("0", "7.5", "1000000001")).contains("tanks[1].flow")
-  expect refusal(`"capacity"`, `"flow": 77, "capacity"`)
+  expect refusal(with_machines, "77", each("1", "1000000000")) == "accepted"
+  expect refusal(with_machines, "77", each("0", "7.5", "1000000001")).contains("tanks[1].flow")
+  expect refusal(sample, `"capacity"`, `"flow": 77, "capacity"`)
     == `tank "A": it has a flow, but the day has no machines`
 }
 
@@ -186,5 +190,5 @@ test "a step is 1 to a billion, in a day with or without machines" {
 
 test "any other step is refused" {
   step = each("0", "-50", "7.5", "1000000001", `"50"`, "true", "null")
-  expect refusal("500", "500, \"step\": {step}").contains("tanks[0].step")
+  expect refusal(sample, "500", "500, \"step\": {step}").contains("tanks[0].step")
 }

@@ -37,13 +37,12 @@ pub fn day_of(capacities: [Liters], baths: [Bath]) -> Day {
 
 // Gives each bath a machine of its own, which is piped to every tank.
 pub fn on_machines(take day: Day, fill_minutes: Int = 0, empty_minutes: Int = 0) -> Day {
-  every_tank: List<Size> = List.filled_by(day.tanks.size, tank => tank)
   day.machines = List.filled_by(day.baths.size, b => Machine {
     name: "jet {b}",
     fill_minutes,
     empty_minutes,
-    draws_from: every_tank,
-    saves_to: every_tank,
+    draws_from: day.every_tank(),
+    saves_to: day.every_tank(),
   })
 
   for b, edit one in day.baths { one.machine = b }
@@ -101,13 +100,12 @@ pub fn random_day(seed: Int, most_baths: Int) -> Day {
 // pumps on most tanks. Many baths have no minute to spare, before or after them.
 pub fn random_day_with_machines(seed: Int, most_baths: Int) -> Day {
   var day = random_day(seed, most_baths), rng = random.new(seed +% 1)
-  every_tank: List<Size> = List.filled_by(day.tanks.size, tank => tank)
   machines = List.filled_by(1 + rng.below(5), m => Machine {
     name: "jet {m}",
     fill_minutes: rng.below(8),
     empty_minutes: rng.below(8),
-    draws_from: every_tank.filter(_ => rng.chance(0.8)),
-    saves_to: every_tank.filter(_ => rng.chance(0.8)),
+    draws_from: day.every_tank().filter(_ => rng.chance(0.8)),
+    saves_to: day.every_tank().filter(_ => rng.chance(0.8)),
   })
 
   for edit tank in day.tanks {
