@@ -5,28 +5,17 @@ dirty_tanks.py [COUNT].
 Dye can always be drained, so a day should save what it would with empty tanks. Where that's all of
 the rinses, or all that the tanks hold, it's known without a search.
 """
-import json
-import os
 import random
-import subprocess
 import sys
 
 sys.dont_write_bytecode = True
-import replay
+from helpers import DYE, FRESH, Plan, bath
 
-CLEAN, DYE = {"color": 4, "salt": 480, "temp": 30}, {"color": 3000, "salt": 45000, "temp": 30}
-
-
-def bath(name, hour, liters, leaves=DYE, max_color=1, max_salt=400):
-    start, end = ("%d:%02d" % divmod(hour * 60 + minutes, 60) for minutes in (0, 20))
-    return {
-        "name": name, "start": start, "end": end, "liters": liters,
-        "max_color": max_color, "max_salt": max_salt, "leaves": {"liters": liters, **leaves},
-    }
+CLEAN = {"color": 4, "salt": 480, "temp": 30}
 
 
 def scour(name, hour, liters):
-    return bath(name, hour, liters, {"color": 350, "salt": 4000, "temp": 30}, 5, 600)
+    return bath(name, hour, liters, {"color": 350, "salt": 4000, "temp": 30}, tolerates={"color": 5, "salt": 600})
 
 
 def tank(name, capacity, dye):
@@ -34,11 +23,7 @@ def tank(name, capacity, dye):
 
 
 def liters_saved(**day):
-    source = json.dumps({"fresh": {"color": 1, "salt": 400, "temp": 25}, **day})
-    report = subprocess.check_output([os.environ["PROGRAM"], "-"], input=source, encoding="utf-8")
-    replay.replay(source, report)
-    water_row = report.split("\n\n")[1].splitlines()[2]
-    return replay.number(water_row.split()[-2])
+    return Plan({"fresh": FRESH, **day}).liters_saved
 
 
 def gathered(rinses, dyes):
@@ -94,7 +79,8 @@ def mixed_day(rng):
     for turn in range(rng.randint(3, 14)):
         name, hour, liters = f"Bath {turn}", 1 + turn, rng.choice([1000, 1500, 2400, 3000])
         rinse = bath(name, hour, liters, {**CLEAN, "color": rng.choice([3, 4, 8])})
-        wash = bath(name, hour, liters, {"color": rng.choice([60, 300]), "salt": 2000, "temp": 50}, rng.choice([50, 150]), 3000)
+        tinted = {"color": rng.choice([60, 300]), "salt": 2000, "temp": 50}
+        wash = bath(name, hour, liters, tinted, tolerates={"color": rng.choice([50, 150]), "salt": 3000})
         baths.append(rng.choice([rinse, rinse, wash, scour(name, hour, liters * rng.randint(1, 3))]))
         baths += [bath(f"Dye {turn}.{jet}", hour + 0.5, 1000) for jet in range(rng.choice([0, 2, 8, 12]))]
 
@@ -105,7 +91,7 @@ def mixed_day(rng):
 def saves_the_best(rng):
     """That's so even if each jet has a sample that could take the dye neat, but is too small to matter."""
     day, best = drawn_day(rng)
-    samples = [{**bath(f"{jet['name']} sample", 1, 1, DYE, 3000, 45000), "machine": jet["name"]} for jet in day["machines"]]
+    samples = [{**bath(f"{jet['name']} sample", 1, 1, tolerates=DYE), "machine": jet["name"]} for jet in day["machines"]]
     return liters_saved(**day) == best <= liters_saved(**{**day, "baths": day["baths"] + samples})
 
 

@@ -7,6 +7,9 @@ import json
 import random
 import sys
 
+sys.dont_write_bytecode = True
+from helpers import FRESH, clock
+
 # Each step: name, minutes, max_color, max_salt, heat_to, and the color, salt and temp it leaves.
 WHITE = [
     ("bleach", 70, 60, 2500, 95, 300, 5000, 85),
@@ -23,10 +26,6 @@ DYED = [
     ("warm rinse", 20, 30, 1000, 60, 90, 950, 57),
     ("last rinse", 15, 8, 650, None, 18, 540, 33),
 ]
-
-
-def clock(minute):
-    return f"{minute // 60:02}:{minute % 60:02}"
 
 
 def machine_baths(machine, rng):
@@ -53,20 +52,24 @@ def machine_baths(machine, rng):
         minute += 30
 
 
-machines, tanks, seed, flow, step = map(int, (sys.argv[1:] + [0, 0])[:5])
-rng = random.Random(seed)
-day = {
-    "fresh": {"color": 1, "salt": 400, "temp": 25},
-    "tanks": [{"name": f"Tank {t + 1}", "capacity": rng.choice([4000, 6000, 10000])} for t in range(tanks)],
-    "baths": [bath for machine in range(machines) for bath in machine_baths(machine + 1, rng)],
-}
-if flow:
-    day["machines"] = [{"name": f"Jet {m + 1}", "fill_minutes": 8, "empty_minutes": 5} for m in range(machines)]
-    for tank in day["tanks"]:
-        tank["flow"] = flow
-    for bath in day["baths"]:
-        bath["machine"] = bath["name"].split(" lot ")[0]
-if step:
-    for tank in day["tanks"]:
-        tank["step"] = step
-print(json.dumps(day))
+def make_day(machines, tanks, seed, flow=0, step=0):
+    rng = random.Random(seed)
+    day = {
+        "fresh": FRESH,
+        "tanks": [{"name": f"Tank {t + 1}", "capacity": rng.choice([4000, 6000, 10000])} for t in range(tanks)],
+        "baths": [bath for machine in range(machines) for bath in machine_baths(machine + 1, rng)],
+    }
+    if flow:
+        day["machines"] = [{"name": f"Jet {m + 1}", "fill_minutes": 8, "empty_minutes": 5} for m in range(machines)]
+        for tank in day["tanks"]:
+            tank["flow"] = flow
+        for bath in day["baths"]:
+            bath["machine"] = bath["name"].split(" lot ")[0]
+    if step:
+        for tank in day["tanks"]:
+            tank["step"] = step
+    return day
+
+
+if __name__ == "__main__":
+    print(json.dumps(make_day(*map(int, sys.argv[1:]))))

@@ -7,13 +7,12 @@ Last, its tanks are given steps, and it's run once more. Every other day loses i
 """
 import collections
 import json
-import os
 import random
-import subprocess
 import sys
 
 sys.dont_write_bytecode = True
 import replay
+from helpers import Plan, clock, run
 
 # Ways to write a place's kind and number, with Urdu, Arabic digits or Hebrew at either end.
 NAMES = ["{0} {1}", "{0} {1}", "دھلائی {0} {1}", "{1} {0} ٹینک", "رنگ {0} ({1}) نیلا", "{0} {1} ٢", "מיכל {0} {1}"]
@@ -41,9 +40,7 @@ def odd_day(rng):
     for b in range(rng.randint(0, 12)):
         start, liters = dawn + rng.randint(0, 10), rng.randint(1, most_liters)
         baths.append({
-            "name": f"Bath {b}",
-            "start": "%d:%02d" % divmod(start, 60), "end": "%d:%02d" % divmod(start + rng.randint(1, 3), 60),
-            "liters": liters,
+            "name": f"Bath {b}", "start": clock(start), "end": clock(start + rng.randint(1, 3)), "liters": liters,
             "max_color": between(fresh["color"], most_level), "max_salt": between(fresh["salt"], most_level),
             "leaves": water(rng.choice([liters, rng.randint(0, liters)])),
         })
@@ -85,7 +82,7 @@ def add_machines(day, rng):
 
     dawn = rng.choice([0, 23 * 60 + 55, 47 * 60 + 59 - max(free_at.values(), default=0)])
     for bath, span in zip(day["baths"], spans):
-        bath["start"], bath["end"] = ("%d:%02d" % divmod(dawn + minute, 60) for minute in span)
+        bath["start"], bath["end"] = (clock(dawn + minute) for minute in span)
     rng.shuffle(day["baths"])
 
 
@@ -105,24 +102,16 @@ def remove_machines(day):
 
 
 def planned(day):
-    """Returns the day's report, once it has been replayed."""
-    source = json.dumps(day)
-    run = subprocess.run([os.environ["PROGRAM"], "-"], input=source, capture_output=True, encoding="utf-8")
-    try:
-        assert (run.returncode, run.stderr) == (0, "")
-        water, heat = replay.replay(source, run.stdout)
-    except Exception:
-        print(source, run.stdout, run.stderr, sep="\n")
-        raise
+    """Returns the day's report, once it has been replayed, and counts the cases that it reaches."""
+    plan = Plan(day)
+    seen["water saved"] += plan.water_percent > 0
+    seen["heat saved"] += plan.heat_percent > 0
+    seen["heat lost"] += plan.heat_percent < 0
+    seen["a tank that starts with water"] += "stored at the start" in plan.report
+    seen["a tank that's left with water"] += "is left with" in plan.report
+    seen["reuse that stops at max_temp"] += stops_at_max_temp(json.dumps(day), plan.report)
 
-    seen["water saved"] += water > 0
-    seen["heat saved"] += heat > 0
-    seen["heat lost"] += heat < 0
-    seen["a tank that starts with water"] += "stored at the start" in run.stdout
-    seen["a tank that's left with water"] += "is left with" in run.stdout
-    seen["reuse that stops at max_temp"] += stops_at_max_temp(source, run.stdout)
-
-    lines = replay.lines_of(day, run.stdout)
+    lines = replay.lines_of(day, plan.report)
     seen["a wait for a tank"] += replay.check_timing(day, lines) > 0
     seen["a tank that takes time to drain"] += any(line.until > line.at and not line.machine for line in lines)
 
@@ -131,7 +120,7 @@ def planned(day):
     seen["a save in steps"] += any(line.target in steps for line in lines)
     seen["a draw that takes the dregs"] += any(target != "drain" for target in odd_targets)
     seen["a drain that takes the dregs"] += "drain" in odd_targets
-    return run.stdout
+    return plan.report
 
 
 def stops_at_max_temp(source, report):
@@ -155,8 +144,7 @@ for seed in range(int(sys.argv[1]) if sys.argv[1:] else 150):
 
     add_machines(day, rng)
     name = rng.choice(day["machines"] + day["tanks"])["name"]
-    command = [os.environ["PROGRAM"], "--sheet", name.upper(), "-"]
-    replay.check_sheet(name, subprocess.check_output(command, input=json.dumps(day), encoding="utf-8"), planned(day))
+    replay.check_sheet(name, run(day, "--sheet", name.upper()), planned(day))
 
     add_steps(day, rng)
     if seed % 2:
