@@ -179,4 +179,4 @@ percentages, the balance and the tanks' leftovers, though the numbers behind tho
   search, and days with long waits (test/long_waits.py) with their known best. Days whose tanks start
   with spent dye (test/dirty_tanks.py) have to save what they would with empty ones, and a lone bath has
   to get as much as any one tank could give it. The ordinary days have floors on the water and the heat
-  that they save. So does a day of 1,661 baths, in slow/large_day.sh, which is run by hand.
+  that they save. So does a day of 1,661 baths, in slow/large_day.py, which is run by hand.

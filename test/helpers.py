@@ -43,3 +43,11 @@ class Plan:
 
         water_row = self.report.split("\n\n")[1].splitlines()[2]
         self.liters_saved = replay.number(water_row.split()[-2])
+
+
+def check_savings(name, day, water, heat):
+    """Returns the day's plan, which has to save at least these percentages of fresh water and of heating."""
+    plan = Plan(day)
+    print(f"{name}: saved {int(plan.water_percent)}% of the water and {int(plan.heat_percent)}% of the heat")
+    assert plan.water_percent >= water and plan.heat_percent >= heat, f"{name} should save {water}% and {heat}%"
+    return plan
