@@ -2,7 +2,8 @@
 // claims, and calls none of the code that mixes water, so that a slip there can't change it too.
 
 import ./day { Bath, Day }
-import ./mill { Place, Transfer, level }
+import ./mill { level }
+import ./transfer { Place, Transfer }
 import ./water { Mixture, Quality, is_rounded_up }
 
 pub type Measure = color | salt | temp

@@ -2,32 +2,11 @@
 // printed that hasn't been through here, so the planner doesn't have to be trusted.
 
 import ./contents { Measure, amount_in, delivered, is_fill_of, reading, strength }
-import ./day { Day, Machine, Minute, Minutes, last_minute }
+import ./day { Day, Machine }
 import ./timing { is_one_at_a_time, takes_its_time }
+import ./transfer { Place, Transfer }
 import ./unrounded { exactly_delivered, is_at_most }
 import ./water { Liters, Mixture, Quality, Water, is_mix_of }
-
-// Tanks and baths are numbered by their positions in the Day.
-pub type Place = fresh | drain | tank(Size) | bath(Size)
-
-pub data Transfer { at: Minute, minutes: Minutes = 0, source: Place, target: Place, liters: Liters }
-  where liters > 0 and minutes <= last_minute - at
-
-pub fn Transfer.until(self) -> Minute { @at + @minutes }
-
-pub fn Transfer.tank(self) -> Size? {
-  match (@source, @target) {
-    (:tank(t), _) | (_, :tank(t)) => t
-    else => none
-  }
-}
-
-pub fn Transfer.machine(self, day: Day) -> Size? {
-  match (@source, @target) {
-    (:bath(b), _) | (_, :bath(b)) => day.baths[b].machine
-    else => none
-  }
-}
 
 pub type Violation =
   | no_such_pipe

@@ -3,8 +3,8 @@
 
 import random
 import ./day { Day }
-import ./mill { Transfer }
 import ./router { Choice, Router, State }
+import ./transfer { Transfer }
 import ./water { Liters, max_liters }
 
 // One pass through the day, with windows that overlap by half.

@@ -3,9 +3,10 @@
 import unicode
 import ./day { Day, Equipment, clock_text }
 import ./layout
-import ./mill { Gauges, Mill, Place, Transfer, are_baths_filled, is_piped, outflow, reused }
+import ./mill { Gauges, Mill, are_baths_filled, is_piped, outflow, reused }
 import ./savings { Saving }
 import ./timing { occupies }
+import ./transfer { Place, Transfer }
 import ./water { Level }
 
 type Reading = Decimal(3)

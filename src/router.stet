@@ -7,7 +7,7 @@
 import ./blend { Blender, Fill, Offer }
 import ./day { Bath, Day, Event, Minute, last_minute }
 import ./meter
-import ./mill { Transfer }
+import ./transfer { Transfer }
 import ./water { Liters, Quality, Water, max_liters }
 
 // What one event may do with one tank.

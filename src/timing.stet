@@ -2,7 +2,8 @@
 // other's way.
 
 import ./day { Day, Equipment, Flow }
-import ./mill { Place, Transfer, Violation, is_on_schedule, is_piped }
+import ./mill { Violation, is_on_schedule, is_piped }
+import ./transfer { Place, Transfer }
 
 // Whether a transfer keeps this tank or machine busy.
 pub spec fn occupies(day: Day, transfer: Transfer, equipment: Equipment) -> Bool {

@@ -1,4 +1,4 @@
-import ./mill { Place, audit }
+import ./mill { audit }
 import ./samples { bath, day_of, limits, on_machines, quality }
 import ./water { Water }
 

@@ -3,7 +3,8 @@
 
 import ./contents { Measure, delivered, diluted, passed_on, reading, strength }
 import ./day { Bath, Day }
-import ./mill { Place, Transfer, level }
+import ./mill { level }
+import ./transfer { Place, Transfer }
 import ./water { Quality }
 
 pub spec data Fraction { top: Int, bottom: Int }
