@@ -2,7 +2,7 @@
 // claims, and calls none of the code that mixes water, so that a slip there can't change it too.
 
 import ./day { Bath, Day }
-import ./mill { level }
+import ./rules { level }
 import ./transfer { Place, Transfer }
 import ./water { Mixture, Quality, is_rounded_up }
 

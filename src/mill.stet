@@ -1,9 +1,14 @@
-// Follows a list of transfers through the mill, and refuses any that breaks a rule. Nothing is
-// printed that hasn't been through here, so the planner doesn't have to be trusted.
+// The audit. It follows a list of transfers through the mill, and refuses any that breaks a rule in
+// rules.stet. Nothing is printed that hasn't been through here, so the planner doesn't have to be
+// trusted.
 
 import ./contents { Measure, amount_in, delivered, is_fill_of, reading, strength }
-import ./day { Day, Machine }
-import ./timing { is_one_at_a_time, takes_its_time }
+import ./day { Day }
+import ./rules {
+  are_baths_within_limits, inflow, is_metered, is_on_schedule, is_one_at_a_time, is_piped,
+  is_tolerable, level, outflow, reused, takes_its_time,
+}
+import ./timing
 import ./transfer { Place, Transfer }
 import ./unrounded { exactly_delivered, is_at_most }
 import ./water { Liters, Mixture, Quality, Water, is_mix_of }
@@ -20,106 +25,6 @@ pub type Violation =
   | leaves_dregs
   | beyond_limits
   | unfinished
-
-pub spec fn inflow(log: [Transfer], place: Place) -> Int {
-  log.sum(transfer => if transfer.target == place { transfer.liters } else { 0 })
-}
-
-pub spec fn outflow(log: [Transfer], place: Place) -> Int {
-  log.sum(transfer => if transfer.source == place { transfer.liters } else { 0 })
-}
-
-// The liters that tanks gave to baths.
-pub spec fn reused(log: [Transfer]) -> Int {
-  log.sum(transfer => if transfer.source is :tank(_) and transfer.target is :bath(_) {
-    transfer.liters
-  } else {
-    0
-  })
-}
-
-pub spec fn are_baths_filled(day: Day, log: [Transfer]) -> Bool {
-  every b, bath in day.baths { inflow(log, :bath(b)) == bath.liters }
-}
-
-pub spec fn level(day: Day, log: [Transfer], tank: Size) -> Int {
-  opening = day.tanks.get(tank) else return 0
-  opening.holds.liters + inflow(log, :tank(tank)) - outflow(log, :tank(tank))
-}
-
-// All reuse goes through a tank: a bath is filled with fresh water or from a tank, a tank only from
-// a bath, and only used or stored water is drained. A machine only reaches the tanks in its lists.
-pub spec fn is_piped(day: Day, transfer: Transfer) -> Bool {
-  is_in_mill(day, transfer.source) and is_in_mill(day, transfer.target) and match transfer.target {
-    :bath(b) => transfer.source is :fresh
-      or transfer.source is :tank(t)
-        and (if machine_at(day, b) is some(machine) { machine.draws_from.has(t) })
-    :tank(t) => transfer.source is :bath(b)
-      and (if machine_at(day, b) is some(machine) { machine.saves_to.has(t) })
-    :drain => transfer.source is :bath(_) | :tank(_)
-    :fresh => false
-  }
-}
-
-// The machine that bath `b` runs on.
-pub spec fn machine_at(day: Day, b: Size) -> Machine? {
-  (bath, machines) = (try day.baths.get(b), try day.machines)
-  machines.get(try bath.machine)
-}
-
-pub spec fn is_in_mill(day: Day, place: Place) -> Bool {
-  match place {
-    :fresh | :drain => true
-    :tank(t) => t < day.tanks.size
-    :bath(b) => b < day.baths.size
-  }
-}
-
-spec fn is_between(transfer: Transfer, first: Int, minutes: Int) -> Bool {
-  first <= transfer.at and transfer.at + transfer.minutes <= first + minutes
-}
-
-// A bath only takes water in its machine's `fill_minutes` after its start, and only gives it up in
-// the `empty_minutes` after its end.
-pub spec fn is_on_schedule(day: Day, transfer: Transfer) -> Bool {
-  (if transfer.target is :bath(b) {
-    b < day.baths.size
-      and is_between(transfer, day.baths[b].start, machine_at(day, b)?.fill_minutes else 0)
-  })
-    and (if transfer.source is :bath(b) {
-      b < day.baths.size
-        and is_between(transfer, day.baths[b].end, machine_at(day, b)?.empty_minutes else 0)
-    })
-}
-
-// Whether `transfer`, which is the last of those that are `done`, is a whole number of its tank's
-// steps or runs it dry. If it takes water out, it leaves none or at least a step.
-pub spec fn is_metered(day: Day, done: [Transfer], transfer: Transfer) -> Bool {
-  every t, tank in day.tanks {
-    (if transfer.target == :tank(t) { transfer.liters % tank.step == 0 })
-      and (if transfer.source == :tank(t) and level(day, done, t) != 0 {
-        transfer.liters % tank.step == 0 and level(day, done, t) >= tank.step
-      })
-  }
-}
-
-pub spec fn is_tolerable(fill: Mixture, limits: Quality) -> Bool {
-  fill.color <= limits.color * fill.liters
-    and fill.salt <= limits.salt * fill.liters
-    and fill.heat <= limits.temp * fill.liters
-}
-
-// Whether all that the transfers have brought to each bath is within each of its limits, full or
-// not. That's so of the water as it's rounded, and as it would really mix.
-pub spec fn are_baths_within_limits(day: Day, log: [Transfer]) -> Bool {
-  every b, bath in day.baths {
-    every measure: Measure {
-      most = inflow(log, :bath(b)) * reading(bath.limits, measure)
-      delivered(day, log, b, measure) <= most
-        and is_at_most(exactly_delivered(day, log, b, measure), most)
-    }
-  }
-}
 
 // All that a bath has been given so far, and how much it has given up.
 pub data Run { fill: Mixture = Mixture {}, released: Liters = 0 }

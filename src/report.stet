@@ -3,9 +3,9 @@
 import unicode
 import ./day { Day, Equipment, clock_text }
 import ./layout
-import ./mill { Gauges, Mill, are_baths_filled, is_piped, outflow, reused }
+import ./mill { Gauges, Mill }
+import ./rules { are_baths_filled, is_piped, occupies, outflow, reused }
 import ./savings { Saving }
-import ./timing { occupies }
 import ./transfer { Place, Transfer }
 import ./water { Level }
 

@@ -2,7 +2,8 @@
 
 import ./contents { delivered, diluted }
 import ./day { Bath, Day }
-import ./mill { Mill, are_baths_filled, outflow, reused }
+import ./mill { Mill }
+import ./rules { are_baths_filled, outflow, reused }
 import ./transfer { Transfer }
 
 pub data Saving { without_reuse: Int, with_plan: Int }

@@ -1,46 +1,10 @@
 // The part of the audit that checks how long transfers take, and that they don't get in each
 // other's way.
 
-import ./day { Day, Equipment, Flow }
-import ./mill { Violation, is_on_schedule, is_piped }
-import ./transfer { Place, Transfer }
-
-// Whether a transfer keeps this tank or machine busy.
-pub spec fn occupies(day: Day, transfer: Transfer, equipment: Equipment) -> Bool {
-  match equipment {
-    :tank(t) => transfer.source == :tank(t) or transfer.target == :tank(t)
-    :machine(m) => [transfer.source, transfer.target].any(place => {
-      place is :bath(b) and day.baths.get(b) is some(bath) and bath.machine == m
-    })
-  }
-}
-
-spec fn flow_at(day: Day, place: Place) -> Flow? {
-  if place is :tank(t) and day.tanks.get(t) is some(tank) { tank.flow } else { none }
-}
-
-// It takes the fewest whole minutes in which its tank's pump can move its liters, or no time if
-// there's no flow to limit it.
-pub spec fn takes_its_time(day: Day, transfer: Transfer) -> Bool {
-  flow = flow_at(day, transfer.source) else flow_at(day, transfer.target) else {
-    return transfer.minutes == 0
-  }
-
-  (transfer.minutes - 1) * flow < transfer.liters <= transfer.minutes * flow
-}
-
-// Whether each transfer has ended before any later one begins at the same tank or machine.
-pub spec fn is_one_at_a_time(day: Day, log: [Transfer]) -> Bool {
-  every later in 0..log.size {
-    every earlier in 0..later {
-      every equipment: Equipment {
-        if occupies(day, log[earlier], equipment) and occupies(day, log[later], equipment) {
-          log[earlier].at + log[earlier].minutes <= log[later].at
-        }
-      }
-    }
-  }
-}
+import ./day { Day, Equipment }
+import ./mill { Violation }
+import ./rules { is_on_schedule, is_one_at_a_time, is_piped, occupies, takes_its_time }
+import ./transfer { Transfer }
 
 fn reserve(edit free_at: Map<Equipment, Int>, equipment: Equipment, transfer: Transfer) {
   if free_at.get(equipment) is some(free) and transfer.at < free { fail Violation.still_busy }

@@ -1,5 +1,6 @@
 import ./mill { audit }
 import ./samples { bath, day_of, limits, on_machines, quality }
+import ./transfer { Place }
 import ./water { Water }
 
 // A rinse from 1:00 to 2:00 and a scour from 2:00 to 3:00, on two machines that take 10 minutes to

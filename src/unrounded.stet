@@ -3,7 +3,7 @@
 
 import ./contents { Measure, delivered, diluted, passed_on, reading, strength }
 import ./day { Bath, Day }
-import ./mill { level }
+import ./rules { level }
 import ./transfer { Place, Transfer }
 import ./water { Quality }
 
