@@ -123,7 +123,8 @@ fn Mill.has_pipe(self, source: Place, target: Place) -> Bool {
   }
 }
 
-// Returns the quality of the water that a transfer would move, or fails if it isn't there to take.
+// Returns the quality of the water that a transfer would move, or fails if its source can't give
+// it.
 fn Mill.quality_moved(self, transfer: Transfer) -> Quality {
   require @has_pipe(transfer.source, transfer.target)
   claim if succeeds and transfer.source is :fresh { result == @day.fresh }
@@ -143,7 +144,12 @@ fn Mill.quality_moved(self, transfer: Transfer) -> Quality {
     :fresh => @day.fresh
     :drain => fail Violation.no_such_pipe
     :tank(t) => {
-      if transfer.liters > @tanks[t].liters { fail Violation.not_there }
+      (left, step) = (@tanks[t].liters - transfer.liters, @day.tanks[t].step)
+      if left < 0 { fail Violation.not_there }
+
+      // Running a tank dry needs no meter.
+      if left > 0 and transfer.liters % step != 0 { fail Violation.part_of_a_step }
+      if 0 < left < step { fail Violation.leaves_dregs }
       @tanks[t].quality
     }
     :bath(b) => {
@@ -165,6 +171,7 @@ fn Mill.quality_moved(self, transfer: Transfer) -> Quality {
 fn Mill.apply(edit self, transfer: Transfer) {
   claim @day == old @day
   claim if succeeds { @log == old @log + [transfer] }
+  claim if succeeds { is_metered(@day, @log, transfer) }
   claim (fails Violation.no_such_pipe) == not is_piped(@day, transfer)
 
   // The target gets all that's in the water, and nothing else changes quality.
@@ -193,6 +200,7 @@ fn Mill.apply(edit self, transfer: Transfer) {
     :drain => @drained += liters
     :tank(t) => {
       if @tanks[t].liters + liters > @day.tanks[t].capacity { fail Violation.overflow }
+      if liters % @day.tanks[t].step != 0 { fail Violation.part_of_a_step }
       spec was = @tanks[t]
       @tanks[t] = @tanks[t].mixed_with(liters, quality)
       gauges.tank_after = @tanks[t].liters
@@ -248,15 +256,6 @@ fn Mill.apply(edit self, transfer: Transfer) {
   prove are_gauges_after(gauges, @day, @log + [transfer], transfer)
   @log.push(transfer)
   @gauges.push(gauges)
-}
-
-// Checks the transfer that has just been applied. Running a tank dry needs no meter.
-fn Mill.check_meter(self, transfer: Transfer) {
-  t = transfer.tank() else return
-  (step, left) = (@day.tanks[t].step, @tanks[t].liters)
-  if transfer.source is :tank(_) and left == 0 { return }
-  if transfer.liters % step != 0 { fail Violation.part_of_a_step }
-  if left < step { fail Violation.leaves_dregs }
 }
 
 pub fn Mill.stored_at_start(self) -> Int { @day.tanks.sum(tank => tank.holds.liters) }
@@ -352,7 +351,6 @@ pub fn audit(day: Day, transfers: [Transfer]) -> Mill {
     invariant every done in 0..=at { are_baths_within_limits(day, transfers[..done]) }
 
     mill.apply(transfer)
-    mill.check_meter(transfer)
     proof baths_are_within_limits(mill)
   }
 
