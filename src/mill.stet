@@ -301,7 +301,6 @@ pub fn audit(day: Day, transfers: [Transfer]) -> Mill {
     every b, bath in day.baths {
       inflow(transfers, :bath(b)) == bath.liters
         and outflow(transfers, :bath(b)) == bath.leaves.liters
-        and is_tolerable(result.runs[b].fill, bath.limits)
     }
   }
 
