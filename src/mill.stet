@@ -5,8 +5,8 @@
 import ./contents { Measure, amount_in, delivered, is_fill_of, reading, strength }
 import ./day { Day }
 import ./rules {
-  are_baths_within_limits, inflow, is_metered, is_on_schedule, is_one_at_a_time, is_piped,
-  is_tolerable, level, outflow, reused, takes_its_time,
+  are_baths_within_limits, are_tanks_within_capacity, has_arrived, inflow, is_metered,
+  is_on_schedule, is_one_at_a_time, is_piped, is_tolerable, level, outflow, reused, takes_its_time,
 }
 import ./timing
 import ./transfer { Place, Transfer }
@@ -311,9 +311,7 @@ pub fn audit(day: Day, transfers: [Transfer]) -> Mill {
 
   // An operator who stops at any line finds no tank overflowing or overdrawn.
   claim if succeeds {
-    every done in 0..=transfers.size {
-      every t, tank in day.tanks { 0 <= level(day, transfers[..done], t) <= tank.capacity }
-    }
+    every done in 0..=transfers.size { are_tanks_within_capacity(day, transfers[..done]) }
   }
 
   // The meters can show every amount, and no draw or drain leaves dregs.
@@ -332,21 +330,14 @@ pub fn audit(day: Day, transfers: [Transfer]) -> Mill {
   // tank or a bath until all that those lines brought there has finished arriving.
   claim if succeeds {
     every later in 0..transfers.size {
-      every earlier in 0..later {
-        if transfers[earlier].target == transfers[later].source {
-          transfers[earlier].at + transfers[earlier].minutes <= transfers[later].at
-        }
-      }
+      every earlier in 0..later { has_arrived(transfers[earlier], transfers[later]) }
     }
   }
 
   var mill = Mill(day)
   for at, transfer in transfers {
     invariant mill.day == day and mill.log == transfers[..at]
-    invariant every done in 0..=at {
-      every t, tank in day.tanks { 0 <= level(day, transfers[..done], t) <= tank.capacity }
-    }
-
+    invariant every done in 0..=at { are_tanks_within_capacity(day, transfers[..done]) }
     invariant every done in 0..=at { are_baths_within_limits(day, transfers[..done]) }
 
     mill.apply(transfer)
@@ -355,11 +346,7 @@ pub fn audit(day: Day, transfers: [Transfer]) -> Mill {
 
   timing.check(day, transfers)
   prove every later in 0..transfers.size {
-    every earlier in 0..later {
-      if transfers[earlier].target == transfers[later].source {
-        transfers[earlier].at + transfers[earlier].minutes <= transfers[later].at
-      }
-    }
+    every earlier in 0..later { has_arrived(transfers[earlier], transfers[later]) }
   } by {
     timing.arrives_first(day, transfers, earlier, later)
   }

@@ -1,6 +1,6 @@
 // The rules that a plan has to keep, and the terms that they're stated in. They're only for claims,
-// and are kept apart from the audit's code, so that one slip can't change both. The claims of
-// mill.audit say that a plan which passes keeps them all.
+// and are kept apart from the audit's code, so that one slip can't change both. The claims in
+// mill.stet say that an audited plan keeps them all, and that its water balances.
 
 import ./contents { Measure, delivered, reading }
 import ./day { Day, Equipment, Flow, Machine }
@@ -34,6 +34,11 @@ pub spec fn are_baths_filled(day: Day, log: [Transfer]) -> Bool {
 pub spec fn level(day: Day, log: [Transfer], tank: Size) -> Int {
   opening = day.tanks.get(tank) else return 0
   opening.holds.liters + inflow(log, :tank(tank)) - outflow(log, :tank(tank))
+}
+
+// Whether no tank is over its capacity, or has given more than it held.
+pub spec fn are_tanks_within_capacity(day: Day, log: [Transfer]) -> Bool {
+  every t, tank in day.tanks { 0 <= level(day, log, t) <= tank.capacity }
 }
 
 // All reuse goes through a tank: a bath is filled with fresh water or from a tank, a tank only from
@@ -146,4 +151,9 @@ pub spec fn is_one_at_a_time(day: Day, log: [Transfer]) -> Bool {
       }
     }
   }
+}
+
+// If `later` takes water from where `earlier` brought some, that has finished arriving.
+pub spec fn has_arrived(earlier: Transfer, later: Transfer) -> Bool {
+  if earlier.target == later.source { earlier.at + earlier.minutes <= later.at } else { true }
 }

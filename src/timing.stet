@@ -3,7 +3,7 @@
 
 import ./day { Day, Equipment }
 import ./mill { Violation }
-import ./rules { is_on_schedule, is_one_at_a_time, is_piped, occupies, takes_its_time }
+import ./rules { has_arrived, is_on_schedule, is_one_at_a_time, is_piped, occupies, takes_its_time }
 import ./transfer { Transfer }
 
 fn reserve(edit free_at: Map<Equipment, Int>, equipment: Equipment, transfer: Transfer) {
@@ -43,9 +43,7 @@ pub proof fn arrives_first(day: Day, log: [Transfer], earlier: Int, later: Int) 
   require 0 <= earlier < later < log.size and is_one_at_a_time(day, log)
   require is_piped(day, log[earlier]) and is_on_schedule(day, log[earlier])
   require is_piped(day, log[later]) and is_on_schedule(day, log[later])
-  claim if log[earlier].target == log[later].source {
-    log[earlier].at + log[earlier].minutes <= log[later].at
-  }
+  claim has_arrived(log[earlier], log[later])
 
   if log[earlier].target is :tank(t) { prove occupies(day, log[earlier], :tank(t)) }
   if log[earlier].target is :bath(b) and day.baths[b].machine is some(m) {
