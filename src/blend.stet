@@ -7,6 +7,7 @@
 
 import ./day { Bath, Step }
 import ./meter
+import ./simplex { Tableau }
 import ./water { Liters, Mixture, Quality }
 
 // Water that a tank can spare, what each liter of it is worth in this bath, and how much is taken.
@@ -28,8 +29,6 @@ fn Offer.time_per_liter(self) -> F64 { @most_in_time.map(most => 1.0 / F64(most)
 
 // Color, salt and temperature.
 const limit_count = 3
-
-const tolerance = 1e-9
 
 type Amounts = [Int; limit_count]
 
@@ -107,119 +106,46 @@ fn Room.to_raise(self, draws: [Offer], index: Size) -> Int {
   most
 }
 
-// A simplex tableau. It has a column for each offer and then one of right-hand sides. Its rows are
-// for the bath's volume, its limits, each offer's size, the fill's time if pumps have to share it,
-// and then the objective. The search solves millions of these, so one Blender's memory serves all.
-pub type Blender {
-  cells: List<F64> = [],
-  column_variables: List<Int> = [],  // Offers' liters are numbered first, and then slacks.
-  row_variables: List<Int> = [],
-}
+// The search solves millions of blends, so one Blender's memory serves them all.
+pub type Blender { tableau: Tableau }
 
-pub fn Blender.new() -> Blender { Blender {} }
+pub fn Blender.new() -> Blender { Blender { tableau: Tableau() } }
 
-// Adds a row which says that the offers' liters, each times its `rate`, come to `most` or less.
-fn Blender.add_row(edit self, offers: [Offer], most: Int, rate: fn(Size, Offer) -> F64) {
-  for column, offer in offers { @cells.push(rate(column, offer)) }
-  @cells.push(F64(most))
-}
-
-// The limits are set on the full bath, and if the offers are `in_order`, on each line before that.
+// The variables are the offers' liters. The limits are set on the full bath, and if the offers are
+// `in_order`, on each line before that.
 fn Blender.set_up(edit self, offers: [Offer], room: Room, in_order: Bool) {
-  @cells.clear()
-  @add_row(offers, room.liters, (_, _) => 1.0)
+  @tableau.reset(offers.size)
+  @tableau.constrain(room.liters, _ => 1.0)
   for limit, allowance in room.allowances {
-    @add_row(offers, allowance, (_, offer) => F64(costs(offer.quality, room.fresh)[limit]))
+    @tableau.constrain(allowance, index => F64(costs(offers[index].quality, room.fresh)[limit]))
   }
 
   for line, poured in offers {
-    @add_row(offers, poured.liters, (column, _) => if column == line { 1.0 } else { 0.0 })
+    @tableau.constrain(poured.liters, index => if index == line { 1.0 } else { 0.0 })
     if not in_order { continue }
     for limit, margin in room.margins {
       // Only water that's beyond a limit can take the bath beyond it.
       if costs(poured.quality, room.fresh)[limit] <= margin { continue }
-      @add_row(offers, room.allowances[limit], (column, offer) => {
-        F64(if column > line { margin } else { costs(offer.quality, room.fresh)[limit] })
+      @tableau.constrain(room.allowances[limit], index => {
+        F64(if index > line { margin } else { costs(offers[index].quality, room.fresh)[limit] })
       })
     }
   }
 
   // The pumps run one after another, so their shares of the time add up to 1 at most.
   if offers.count(offer => offer.most_in_time is not none) > 1 {
-    @add_row(offers, 1, (_, offer) => offer.time_per_liter())
+    @tableau.constrain(1, index => offers[index].time_per_liter())
   }
-
-  (count, height) = (offers.size, @cells.size / (offers.size + 1))
-  @add_row(offers, 0, (_, offer) => -offer.worth)
-
-  @column_variables.clear()
-  for column in 0..count { @column_variables.push(column) }
-  @row_variables.clear()
-  for row in 0..height { @row_variables.push(count + row) }
 }
 
-// Returns the row and column of a pivot that improves the blend, or none if it's the best.
-fn Blender.next_pivot(self) -> (Int, Int)? {
-  (count, height) = (@column_variables.size, @row_variables.size)
-  width = count + 1
-  objective = @cells[height * width..][..count]
-  column = try objective.find_min_by(cost => cost)
-  if objective[column] > -tolerance { return none }
-
-  var tightest: Int? = none, room = F64.infinity()
-  for row in 0..height {
-    (rate, left) = (@cells[row * width + column], @cells[row * width + count])
-    if rate > tolerance and left < room * rate {
-      tightest = row
-      room = left / rate
-    }
-  }
-
-  (try tightest, column)
-}
-
-fn Blender.pivot(edit self, row: Int, column: Int) {
-  width = @column_variables.size + 1
-  inverse = 1.0 / @cells[row * width + column]
-  for at in 0..width { @cells[row * width + at] *= inverse }
-
-  // The pivot's column is written after each loop, since a vector load stalls behind a small store.
-  @cells[row * width + column] = inverse
-
-  for other in 0..=@row_variables.size {
-    factor = @cells[other * width + column]
-    if other == row or factor == 0.0 { continue }
-    for at in 0..width {
-      @cells[other * width + at] -= factor * @cells[row * width + at]
-    }
-
-    @cells[other * width + column] = 0.0 - factor * inverse
-  }
-
-  swap(edit @column_variables[column], edit @row_variables[row])
-}
-
-// Returns the liters of an offer in the current blend, rounded down to a whole number.
-fn Blender.liters_of(self, index: Int, offered: Liters) -> Liters {
-  row = @row_variables.find(index) else return 0
-  count = @column_variables.size
-  (@cells[row * (count + 1) + count] + 1e-6).to_int_clamped(0, offered)
-}
-
-// Sets each offer's draw to its part of the best blend, as nearly as floats can tell.
+// Sets each offer's draw to its part of the best blend, rounded down to whole liters.
 fn Blender.solve(edit self, edit offers: [Offer], room: Room, in_order: Bool) {
   @set_up(offers, room, in_order)
-
-  // Ties can make the simplex method circle. Every blend on its way is allowed, so it can just
-  // stop.
-  for _ in 0..4 * @row_variables.size {
-    (row, column) = @next_pivot() else break
-    @pivot(row, column)
-  }
+  @tableau.maximize(index => offers[index].worth)
 
   var left = room.liters
   for index, edit offer in offers {
-    offer.drawn = @liters_of(index, min(offer.liters, left))
+    offer.drawn = (@tableau.value_of(index) + 1e-6).to_int_clamped(0, min(offer.liters, left))
     left -= offer.drawn
   }
 }
