@@ -5,27 +5,10 @@
 // The bath has to be within its limits after every line. Fresh water goes in first, so each liter
 // that's drawn later leaves one liter less of it to dilute the earlier lines.
 
-import ./day { Bath, Step }
-import ./meter
+import ./day { Bath }
+import ./draw { Draw }
 import ./simplex { Tableau }
 import ./water { Liters, Mixture, Quality }
-
-// Water that a tank can spare, what each liter of it is worth in this bath, and how much is taken.
-pub data Offer {
-  tank: Size,
-  liters: Liters,
-  quality: Quality,
-  worth: F64,
-  held: Liters,  // all that's in the tank
-  step: Step = 1,
-  most_in_time: Int? = none,  // what its pump could move if it had all of the fill's time
-  drawn: Liters = 0,
-}
-
-fn Offer.rounded_down(self, liters: Liters) -> Liters { meter.most_drawn(liters, @held, @step) }
-
-// As a share of the fill's time.
-fn Offer.time_per_liter(self) -> F64 { @most_in_time.map(most => 1.0 / F64(most)) else 0.0 }
 
 // Color, salt and temperature.
 const limit_count = 3
@@ -52,8 +35,8 @@ pub data Fill {
   least_fresh: Int = 0,  // what has to go in ahead of those lines, to keep each within the limits
 }
 
-pub fn Fill.after(self, draw: Offer, limits: Quality, fresh: Quality) -> Fill {
-  (drawn, margins) = (@drawn.plus(draw.drawn, draw.quality), costs(limits, fresh))
+pub fn Fill.after(self, draw: Draw, limits: Quality, fresh: Quality) -> Fill {
+  (drawn, margins) = (@drawn.plus(draw.liters, draw.quality), costs(limits, fresh))
   var least_fresh = @least_fresh
   for limit, allowance in allowances(drawn, limits) {
     if allowance >= 0 { continue }
@@ -91,13 +74,13 @@ fn Room.new(bath: Bath, fill: Fill, fresh: Quality) -> Room {
 
 // Returns how many more liters one of these draws could take, with every line still within the
 // limits. That's in exact arithmetic, and they have to be within them now.
-fn Room.to_raise(self, draws: [Offer], index: Size) -> Int {
-  (total, own) = (draws.sum(draw => Int(draw.drawn)), costs(draws[index].quality, @fresh))
+fn Room.to_raise(self, draws: [Draw], index: Size) -> Int {
+  (total, own) = (draws.sum(draw => Int(draw.liters)), costs(draws[index].quality, @fresh))
   var most = @liters - total
   for limit, margin in @margins {
     var left = @allowances[limit] - total * margin
     for line, draw in draws {
-      left += draw.drawn * (margin - costs(draw.quality, @fresh)[limit])
+      left += draw.liters * (margin - costs(draw.quality, @fresh)[limit])
       cost = if line < index { margin } else { own[limit] }
       if most * cost > left { most = left / cost }
     }
@@ -111,54 +94,54 @@ pub type Blender { tableau: Tableau }
 
 pub fn Blender.new() -> Blender { Blender { tableau: Tableau() } }
 
-// The variables are the offers' liters. The limits are set on the full bath, and if the offers are
+// The variables are the draws' liters. The limits are set on the full bath, and if the draws are
 // `in_order`, on each line before that.
-fn Blender.set_up(edit self, offers: [Offer], room: Room, in_order: Bool) {
-  @tableau.reset(offers.size)
+fn Blender.set_up(edit self, draws: [Draw], room: Room, in_order: Bool) {
+  @tableau.reset(draws.size)
   @tableau.constrain(room.liters, _ => 1.0)
   for limit, allowance in room.allowances {
-    @tableau.constrain(allowance, index => F64(costs(offers[index].quality, room.fresh)[limit]))
+    @tableau.constrain(allowance, index => F64(costs(draws[index].quality, room.fresh)[limit]))
   }
 
-  for line, poured in offers {
-    @tableau.constrain(poured.liters, index => if index == line { 1.0 } else { 0.0 })
+  for line, poured in draws {
+    @tableau.constrain(poured.most, index => if index == line { 1.0 } else { 0.0 })
     if not in_order { continue }
     for limit, margin in room.margins {
       // Only water that's beyond a limit can take the bath beyond it.
       if costs(poured.quality, room.fresh)[limit] <= margin { continue }
       @tableau.constrain(room.allowances[limit], index => {
-        F64(if index > line { margin } else { costs(offers[index].quality, room.fresh)[limit] })
+        F64(if index > line { margin } else { costs(draws[index].quality, room.fresh)[limit] })
       })
     }
   }
 
   // The pumps run one after another, so their shares of the time add up to 1 at most.
-  if offers.count(offer => offer.most_in_time is not none) > 1 {
-    @tableau.constrain(1, index => offers[index].time_per_liter())
+  if draws.count(draw => draw.most_in_time is not none) > 1 {
+    @tableau.constrain(1, index => draws[index].time_per_liter())
   }
 }
 
-// Sets each offer's draw to its part of the best blend, rounded down to whole liters.
-fn Blender.solve(edit self, edit offers: [Offer], room: Room, in_order: Bool) {
-  @set_up(offers, room, in_order)
-  @tableau.maximize(index => offers[index].worth)
+// Sets each draw to its part of the best blend, rounded down to whole liters.
+fn Blender.solve(edit self, edit draws: [Draw], room: Room, in_order: Bool) {
+  @set_up(draws, room, in_order)
+  @tableau.maximize(index => draws[index].worth)
 
   var left = room.liters
-  for index, edit offer in offers {
-    offer.drawn = (@tableau.value_of(index) + 1e-6).to_int_clamped(0, min(offer.liters, left))
-    left -= offer.drawn
+  for index, edit draw in draws {
+    draw.liters = (@tableau.value_of(index) + 1e-6).to_int_clamped(0, min(draw.most, left))
+    left -= draw.liters
   }
 }
 
-// Puts first the offers that the bath could take neat, as they came, and then the others that are
+// Puts first the draws that the bath could take neat, as they came, and then the others that are
 // drawn. Returns where each of those groups ends.
-fn put_neat_first(edit offers: [Offer], limits: Quality) -> (Size, Size) {
-  offers.sort_by(offer => not offer.quality.is_within(limits))
-  neat = offers.count(offer => offer.quality.is_within(limits))
+fn put_neat_first(edit draws: [Draw], limits: Quality) -> (Size, Size) {
+  draws.sort_by(draw => not draw.quality.is_within(limits))
+  neat = draws.count(draw => draw.quality.is_within(limits))
   var end = neat
-  for index in neat..offers.size {
-    if offers[index].drawn == 0 { continue }
-    offers.swap(end, index)
+  for index in neat..draws.size {
+    if draws[index].liters == 0 { continue }
+    draws.swap(end, index)
     end += 1
   }
 
@@ -168,7 +151,7 @@ fn put_neat_first(edit offers: [Offer], limits: Quality) -> (Size, Size) {
 // Of the draws that are beyond the bath's limits, each turn goes to the one that needs the least
 // fresh water ahead of it. So sweet water goes in before the salty water that it dilutes.
 // Returns the fill after them all.
-fn take_turns(edit draws: [Offer], bath: Bath, earlier: Fill, fresh: Quality) -> Fill {
+fn take_turns(edit draws: [Draw], bath: Bath, earlier: Fill, fresh: Quality) -> Fill {
   var fill = earlier
   for turn in 0..draws.size {
     if not draws[turn].quality.is_within(bath.limits) {
@@ -185,45 +168,45 @@ fn take_turns(edit draws: [Offer], bath: Bath, earlier: Fill, fresh: Quality) ->
 
 // Rounds each draw down to what its meter can show. One that was diluting a later one then does
 // less of that, so each is also cut to what the bath can take after those before it.
-fn cut_to_fit(edit draws: [Offer], room: Room, smallest: Int) {
+fn cut_to_fit(edit draws: [Draw], room: Room, smallest: Int) {
   for index in 0..draws.size {
-    wanted = replace(edit draws[index].drawn, 0)
+    wanted = replace(edit draws[index].liters, 0)
     if wanted == 0 { continue }
     liters = draws[index].rounded_down(min(wanted, room.to_raise(draws[..index + 1], index)))
-    if liters >= smallest { draws[index].drawn = liters }
+    if liters >= smallest { draws[index].liters = liters }
   }
 }
 
 // What some draws leave of a full bath's room, and of its fill's time.
 type Gap { liters: Int, allowances: Amounts, time: F64 }
 
-fn Room.gap_after(self, draws: [Offer]) -> Gap {
+fn Room.gap_after(self, draws: [Draw]) -> Gap {
   var gap = Gap { liters: @liters, allowances: @allowances, time: 1.0 }
   for draw in draws {
-    if draw.drawn == 0 { continue }
-    gap.liters -= draw.drawn
-    gap.time -= F64(draw.drawn) * draw.time_per_liter()
-    for limit, cost in costs(draw.quality, @fresh) { gap.allowances[limit] -= draw.drawn * cost }
+    if draw.liters == 0 { continue }
+    gap.liters -= draw.liters
+    gap.time -= F64(draw.liters) * draw.time_per_liter()
+    for limit, cost in costs(draw.quality, @fresh) { gap.allowances[limit] -= draw.liters * cost }
   }
 
   gap
 }
 
 // Returns the most that a draw could come to if it were given this gap.
-fn Gap.most_for(self, draw: Offer, fresh: Quality) -> Liters {
-  var more = min(@liters, draw.liters - draw.drawn)
+fn Gap.most_for(self, draw: Draw, fresh: Quality) -> Liters {
+  var more = min(@liters, draw.most - draw.liters)
   if draw.most_in_time is some(most) { more = (@time * F64(most) + 1e-6).to_int_clamped(0, more) }
   for limit, cost in costs(draw.quality, fresh) {
     if more * cost > @allowances[limit] { more = @allowances[limit] / cost }
   }
 
-  draw.rounded_down(draw.drawn + more)
+  draw.rounded_down(draw.liters + more)
 }
 
 // Gives one draw as much of the gap as it can take, and returns whether that's any.
-fn Gap.give(edit self, edit draws: [Offer], index: Size, room: Room, smallest: Int) -> Bool {
-  (drawn, least) = (draws[index].drawn, max(draws[index].drawn + 1, smallest))
-  if drawn + @liters < least or draws[index].liters < least { return false }
+fn Gap.give(edit self, edit draws: [Draw], index: Size, room: Room, smallest: Int) -> Bool {
+  (drawn, least) = (draws[index].liters, max(draws[index].liters + 1, smallest))
+  if drawn + @liters < least or draws[index].most < least { return false }
 
   // The gap rules out most tanks, without the cost of looking at each line.
   most = @most_for(draws[index], room.fresh)
@@ -231,33 +214,33 @@ fn Gap.give(edit self, edit draws: [Offer], index: Size, room: Room, smallest: I
   liters = draws[index].rounded_down(min(most, drawn + room.to_raise(draws, index)))
   if liters < least { return false }
 
-  draws[index].drawn = liters
+  draws[index].liters = liters
   self = room.gap_after(draws)
   true
 }
 
 // Rounding leaves room in the bath, from a liter to all of it. This gives that to the tanks that
 // can measure it, and first to those that already have a line.
-fn fill_gap(edit draws: [Offer], room: Room, smallest: Int) {
+fn fill_gap(edit draws: [Draw], room: Room, smallest: Int) {
   var gap = room.gap_after(draws)
   for index in 0..draws.size {
-    if draws[index].drawn > 0 { _ = gap.give(edit draws, index, room, smallest) }
+    if draws[index].liters > 0 { _ = gap.give(edit draws, index, room, smallest) }
   }
 
   // A new line of sweet water may make room for a tank that was passed over.
   var next = 0
   while next < draws.size {
-    is_added = draws[next].drawn == 0 and gap.give(edit draws, next, room, smallest)
+    is_added = draws[next].liters == 0 and gap.give(edit draws, next, room, smallest)
     next = if is_added { 0 } else { next + 1 }
   }
 }
 
-// Sets how much more the bath draws of each offer, leaving out draws of under `smallest` liters,
+// Sets the liters of each draw, leaving out any of under `smallest` liters,
 // and puts them in the order that they're drawn. The bath can stop after any of them, and still be
 // within its limits at every line.
 pub fn Blender.choose(
   edit self,
-  edit offers: [Offer],
+  edit draws: [Draw],
   bath: Bath,
   fill: Fill,
   fresh: Quality,
@@ -265,25 +248,25 @@ pub fn Blender.choose(
 ) {
   room = Room(bath, fill, fresh)
 
-  // One offer needs no blending.
-  if offers.size == 1 {
-    offers[0].drawn = offers[0].liters
-    cut_to_fit(edit offers, room, smallest)
+  // One tank needs no blending.
+  if draws.size == 1 {
+    draws[0].liters = draws[0].most
+    cut_to_fit(edit draws, room, smallest)
     return
   }
 
-  @solve(edit offers, room, in_order: false)
+  @solve(edit draws, room, in_order: false)
 
   // If just one draw is beyond the limits, it's the last line, so those on the full bath are
   // enough.
-  (neat, end) = put_neat_first(edit offers, bath.limits)
+  (neat, end) = put_neat_first(edit draws, bath.limits)
   if end - neat > 1 {
-    filled = take_turns(edit offers[..end], bath, fill, fresh)
+    filled = take_turns(edit draws[..end], bath, fill, fresh)
     if filled.least_fresh > bath.liters - filled.drawn.liters {
-      @solve(edit offers[..end], room, in_order: true)
+      @solve(edit draws[..end], room, in_order: true)
     }
   }
 
-  cut_to_fit(edit offers, room, smallest)
-  fill_gap(edit offers, room, smallest)
+  cut_to_fit(edit draws, room, smallest)
+  fill_gap(edit draws, room, smallest)
 }

@@ -1,7 +1,8 @@
+import ./day { Step }
 import ./samples { bath, limits, quality }
 
-fn offer(liters: Liters, water: Quality, worth: F64 = 1.0) -> Offer {
-  Offer { tank: 0, liters, quality: water, worth, held: liters }
+fn up_to(liters: Liters, water: Quality, worth: F64 = 1.0) -> Draw {
+  Draw { tank: 0, most: liters, quality: water, worth, held: liters }
 }
 
 // Whether a bath that gets its fresh water first is within its limits after each of these lines.
@@ -17,85 +18,85 @@ fn is_always_within(lines: [(Int, Quality)], target: Bath, fresh: Quality) -> Bo
   true
 }
 
-// Returns the liters that are drawn of each offer, after an `earlier` draw.
+// Returns the liters that are drawn from each tank, after an `earlier` draw.
 fn drawn(
-  offers: [Offer],
+  tanks: [Draw],
   target: Bath,
   fresh: Quality = quality(0),
   smallest: Int = 1,
-  earlier: Offer = offer(0, quality(0)),
+  earlier: Draw = up_to(0, quality(0)),
 ) -> List<Int> {
-  var draws = List.filled_by(offers.size, tank => Offer { ..offers[tank], tank })
+  var draws = List.filled_by(tanks.size, tank => Draw { ..tanks[tank], tank })
   var blender = Blender()
-  first = Offer { ..earlier, drawn: earlier.liters }
+  first = Draw { ..earlier, liters: earlier.most }
   blender.choose(edit draws, target, Fill {}.after(first, target.limits, fresh), fresh, smallest)
   draws.insert(0, first)
-  expect is_always_within(draws.map(draw => (Int(draw.drawn), draw.quality)), target, fresh)
-  draws[1..].sorted_by(draw => draw.tank).map(draw => Int(draw.drawn))
+  expect is_always_within(draws.map(draw => (Int(draw.liters), draw.quality)), target, fresh)
+  draws[1..].sorted_by(draw => draw.tank).map(draw => Int(draw.liters))
 }
 
 test "one tank is drawn until it, the bath or a limit runs out" {
   target = bath(6, 1000, limits(10, 100, 40))
-  expect drawn([offer(300, quality(1))], target) == [300]
-  expect drawn([offer(5000, quality(1))], target) == [1000]
-  expect drawn([offer(5000, quality(30))], target) == [333]
-  expect drawn([offer(5000, quality(1, 400))], target) == [250]
-  expect drawn([offer(5000, quality(1, 0, 60))], target) == [500]
+  expect drawn([up_to(300, quality(1))], target) == [300]
+  expect drawn([up_to(5000, quality(1))], target) == [1000]
+  expect drawn([up_to(5000, quality(30))], target) == [333]
+  expect drawn([up_to(5000, quality(1, 400))], target) == [250]
+  expect drawn([up_to(5000, quality(1, 0, 60))], target) == [500]
 }
 
 test "water that a bath has already drawn uses up its liters and its limits" {
-  (target, earlier) = (bath(6, 1000, limits(10, 100, 40)), offer(400, quality(10, 100, 30)))
-  expect drawn([offer(5000, quality(1))], target, earlier: earlier) == [600]
-  expect drawn([offer(5000, quality(30))], target, earlier: earlier) == [200]
-  expect drawn([offer(5000, quality(1, 400))], target, earlier: earlier) == [150]
-  expect drawn([offer(5000, quality(1, 0, 60))], target, earlier: earlier) == [400]
+  (target, earlier) = (bath(6, 1000, limits(10, 100, 40)), up_to(400, quality(10, 100, 30)))
+  expect drawn([up_to(5000, quality(1))], target, earlier: earlier) == [600]
+  expect drawn([up_to(5000, quality(30))], target, earlier: earlier) == [200]
+  expect drawn([up_to(5000, quality(1, 400))], target, earlier: earlier) == [150]
+  expect drawn([up_to(5000, quality(1, 0, 60))], target, earlier: earlier) == [400]
 }
 
 test "a later draw leaves the fresh water that an earlier one needed" {
-  (target, earlier) = (bath(6, 1000, limits(10, 100, 40)), offer(400, quality(10, 200, 30)))
-  expect drawn([offer(5000, quality(1))], target, earlier: earlier) == [200]
-  expect drawn([offer(5000, quality(1, 400))], target, earlier: earlier) == [50]
+  (target, earlier) = (bath(6, 1000, limits(10, 100, 40)), up_to(400, quality(10, 200, 30)))
+  expect drawn([up_to(5000, quality(1))], target, earlier: earlier) == [200]
+  expect drawn([up_to(5000, quality(1, 400))], target, earlier: earlier) == [50]
 }
 
 // Either alone gives 500 liters. The first needs its own amount of fresh water ahead of it.
 test "salty clear water and tinted sweet water dilute each other" {
-  offers = [offer(1000, quality(0, 200)), offer(1000, quality(20, 0))]
-  expect drawn(offers, bath(6, 1000, limits(10, 100))) == [250, 500]
+  tanks = [up_to(1000, quality(0, 200)), up_to(1000, quality(20, 0))]
+  expect drawn(tanks, bath(6, 1000, limits(10, 100))) == [250, 500]
 }
 
 test "the water that's worth more goes first" {
-  offers = [offer(800, quality(0)), offer(800, quality(0), 1.3)]
-  expect drawn(offers, bath(6, 1000)) == [200, 800]
+  tanks = [up_to(800, quality(0)), up_to(800, quality(0), 1.3)]
+  expect drawn(tanks, bath(6, 1000)) == [200, 800]
 }
 
 test "pumps share a fill's time" {
-  offers = [
-    Offer { ..offer(1200, quality(0), 1.3), most_in_time: 1200 },
-    Offer { ..offer(2000, quality(0)), most_in_time: 4000 },
+  tanks = [
+    Draw { ..up_to(1200, quality(0), 1.3), most_in_time: 1200 },
+    Draw { ..up_to(2000, quality(0)), most_in_time: 4000 },
   ]
 
-  expect drawn(offers, bath(6, 3000)) == [600, 2000]
+  expect drawn(tanks, bath(6, 3000)) == [600, 2000]
 }
 
 test "rounding doesn't call for a liter of fresh water" {
-  offers = [offer(1000, quality(30), 2.0), offer(1000, quality(0))]
-  expect drawn(offers, bath(6, 1000, limits(10))) == [333, 667]
+  tanks = [up_to(1000, quality(30), 2.0), up_to(1000, quality(0))]
+  expect drawn(tanks, bath(6, 1000, limits(10))) == [333, 667]
 }
 
 test "a draw that's too small is left out, with what it would have diluted" {
-  offers = [offer(9, quality(0, 0)), offer(500, quality(0, 200))]
+  tanks = [up_to(9, quality(0, 0)), up_to(500, quality(0, 200))]
   target = bath(6, 1000, limits(0, 110))
-  expect drawn(offers, target, quality(0, 100)) == [9, 109]
-  expect drawn(offers, target, quality(0, 100), smallest: 10) == [0, 100]
+  expect drawn(tanks, target, quality(0, 100)) == [9, 109]
+  expect drawn(tanks, target, quality(0, 100), smallest: 10) == [0, 100]
 }
 
 test "a huge bath with no room at either limit is settled quickly" {
-  offers = [offer(10_000_000, quality(1, 999_983)), offer(10_000_000, quality(999_983, 1))]
-  _ = drawn(offers, bath(6, 1_000_000_000, limits(499_992, 499_991)), quality(499_992, 499_991))
+  tanks = [up_to(10_000_000, quality(1, 999_983)), up_to(10_000_000, quality(999_983, 1))]
+  _ = drawn(tanks, bath(6, 1_000_000_000, limits(499_992, 499_991)), quality(499_992, 499_991))
 }
 
-fn in_steps(step: Step, liters: Liters, water: Quality, worth: F64 = 1.0) -> Offer {
-  Offer { ..offer(liters, water, worth), step }
+fn in_steps(step: Step, liters: Liters, water: Quality, worth: F64 = 1.0) -> Draw {
+  Draw { ..up_to(liters, water, worth), step }
 }
 
 test "a tank with a step gives whole steps, or all that it holds" {
@@ -114,8 +115,8 @@ test "a draw stops a step sooner if its bath can't take the dregs" {
 
 test "a draw is cut by whole steps when what diluted it is rounded down" {
   (step, expected) = each((400, [400, 400]), (300, [600, 400]))
-  offers = [in_steps(step, 5000, quality(0, 0)), in_steps(100, 5000, quality(0, 200), 2.0)]
-  expect drawn(offers, bath(6, 1000, limits(0, 100)), quality(0, 100)) == expected
+  tanks = [in_steps(step, 5000, quality(0, 0)), in_steps(100, 5000, quality(0, 200), 2.0)]
+  expect drawn(tanks, bath(6, 1000, limits(0, 100)), quality(0, 100)) == expected
 }
 
 test "a liter of fresh water isn't made up from a tank that can't measure it" {
@@ -131,15 +132,15 @@ test "no choice of whole liters does much better" (
 ) {
   fresh = quality(fresh_levels.0, fresh_levels.1)
   target = bath(6, 20, limits(fresh_levels.0 + margins.0, fresh_levels.1 + margins.1))
-  offers = waters.map(((liters, color, salt)) => offer(liters, quality(color * 3, salt * 3)))
-  total = drawn(offers, target, fresh).sum()
+  tanks = waters.map(((liters, color, salt)) => up_to(liters, quality(color * 3, salt * 3)))
+  total = drawn(tanks, target, fresh).sum()
 
   // Rounding down loses under a liter from each tank, unless a tank is cleaner than fresh water.
-  if offers.any(one => one.quality.color < fresh.color or one.quality.salt < fresh.salt) { return }
-  for a in 0..=offers[0].liters {
-    for b in 0..=offers[1].liters {
-      for c in 0..=offers[2].liters {
-        lines = [(a, offers[0].quality), (b, offers[1].quality), (c, offers[2].quality)].sorted_by(
+  if tanks.any(one => one.quality.color < fresh.color or one.quality.salt < fresh.salt) { return }
+  for a in 0..=tanks[0].most {
+    for b in 0..=tanks[1].most {
+      for c in 0..=tanks[2].most {
+        lines = [(a, tanks[0].quality), (b, tanks[1].quality), (c, tanks[2].quality)].sorted_by(
           ((_, water)) => not water.is_within(target.limits)
         )
         if is_always_within(lines, target, fresh) { expect a + b + c < total + 3 }
@@ -149,8 +150,8 @@ test "no choice of whole liters does much better" (
 }
 
 test "a line that's added to a blend can make room for another" {
-  offers = [offer(30, quality(0, 10)), offer(5, quality(0, 6)), in_steps(10, 15, quality(0, 0))]
-  expect drawn(offers, bath(6, 40, limits(5, 7)), quality(5, 5)).all(liters => liters > 0)
+  tanks = [up_to(30, quality(0, 10)), up_to(5, quality(0, 6)), in_steps(10, 15, quality(0, 0))]
+  expect drawn(tanks, bath(6, 40, limits(5, 7)), quality(5, 5)).all(liters => liters > 0)
 }
 
 test "what one tank can't measure is left for the others" (
@@ -158,7 +159,7 @@ test "what one tank can't measure is left for the others" (
   margins: (Small, Small),
 ) {
   (fresh, target) = (quality(5, 5), bath(6, 40, limits(5 + margins.0, 5 + margins.1)))
-  var draws = List<Offer>(), blender = Blender()
+  var draws = List<Draw>(), blender = Blender()
   for (liters, step, color, salt) in waters {
     draws.push(in_steps(1 + 3 * step, 5 * liters, quality(2 * color, 2 * salt)))
   }
@@ -166,9 +167,9 @@ test "what one tank can't measure is left for the others" (
   blender.choose(edit draws, target, Fill {}, fresh, 1)
 
   // No tank that's left out could have been given a line.
-  lines = draws.map(draw => (Int(draw.drawn), draw.quality))
-  for unused in draws.filter(draw => draw.drawn == 0 and draw.liters > 0) {
-    least = if unused.liters < 2 * unused.step { unused.liters } else { unused.step }
+  lines = draws.map(draw => (Int(draw.liters), draw.quality))
+  for unused in draws.filter(draw => draw.liters == 0 and draw.most > 0) {
+    least = if unused.most < 2 * unused.step { unused.most } else { unused.step }
     var more = copy lines
     more.push((least, unused.quality))
     if unused.quality.is_within(target.limits) { expect not is_always_within(more, target, fresh) }
@@ -180,9 +181,9 @@ test "two tanks are both used up if either order allows it" (
   margins: (Small, Small),
 ) {
   (fresh, target) = (quality(5, 5), bath(6, 20, limits(5 + margins.0, 5 + margins.1)))
-  offers = waters.map(((liters, color, salt)) => offer(liters, quality(2 * color, 2 * salt)))
-  lines = offers.map(one => (Int(one.liters), one.quality))
+  tanks = waters.map(((liters, color, salt)) => up_to(liters, quality(2 * color, 2 * salt)))
+  lines = tanks.map(one => (Int(one.most), one.quality))
   if is_always_within(lines, target, fresh) or is_always_within(lines.reversed(), target, fresh) {
-    expect drawn(offers, target, fresh) == lines.map(((liters, _)) => liters)
+    expect drawn(tanks, target, fresh) == lines.map(((liters, _)) => liters)
   }
 }

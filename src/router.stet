@@ -4,8 +4,9 @@
 // A bath books one transfer at a time, and only asks for its next tank once that has ended. So
 // tanks are asked for in order of time, and none stands idle while a bath waits for it.
 
-import ./blend { Blender, Fill, Offer }
+import ./blend { Blender, Fill }
 import ./day { Bath, Day, Event, Minute, last_minute }
+import ./draw { Draw }
 import ./meter
 import ./transfer { Transfer }
 import ./water { Liters, Quality, Water, max_liters }
@@ -53,7 +54,7 @@ pub type Router {
   pub readonly usable_tanks: List<List<Size>>,  // for each event
   pub readonly typical_liters: Liters,
   received: List<Quality>,  // what each bath was last filled with
-  offers: List<Offer> = [],
+  draws: List<Draw> = [],
   blender: Blender,
 }
 
@@ -121,11 +122,11 @@ fn Job.mark_drawn(edit self, tank: Size, is_neat: Bool) {
   if is_neat { @turn = tank + 1 } else { @blended.push(tank) }
 }
 
-// Sets `offers` to a fill's next draws, in order, as far as the first that takes time.
+// Sets `draws` to a fill's next draws, in order, as far as the first that takes time.
 fn Router.choose_draws(edit self, job: Job, row: [Choice], state: State) {
   bath = @day.baths[@events[job.event].bath]
   unfilled = bath.liters - job.fill.drawn.liters
-  @offers.clear()
+  @draws.clear()
   for tank in @usable_tanks[job.event] {
     held = state.tanks[tank]
     (wanted, quality) = (min(min(held.liters, unfilled), row[tank].moves), held.quality)
@@ -137,9 +138,9 @@ fn Router.choose_draws(edit self, job: Job, row: [Choice], state: State) {
     step = @day.tanks[tank].step
     liters = meter.most_drawn(min(wanted, in_time), held.liters, step)
     if liters == 0 { continue }
-    @offers.push(Offer {
+    @draws.push(Draw {
       tank,
-      liters,
+      most: liters,
       quality,
       worth: worth(quality, bath, @day.fresh),
       held: held.liters,
@@ -150,13 +151,13 @@ fn Router.choose_draws(edit self, job: Job, row: [Choice], state: State) {
     })
   }
 
-  if @offers.is_empty() { return }
-  @blender.choose(edit @offers, bath, job.fill, @day.fresh, @typical_liters / 100)
-  @offers.retain(draw => draw.drawn > 0)
+  if @draws.is_empty() { return }
+  @blender.choose(edit @draws, bath, job.fill, @day.fresh, @typical_liters / 100)
+  @draws.retain(draw => draw.liters > 0)
 
   // The later draws may not be there when their turn comes, so they're chosen again then.
-  slow = @offers.find_where(draw => @day.tanks[draw.tank].flow is not none) else return
-  @offers.truncate(slow + 1)
+  slow = @draws.find_where(draw => @day.tanks[draw.tank].flow is not none) else return
+  @draws.truncate(slow + 1)
 }
 
 // Fresh water goes in first, but how much is only known once the draws are over.
@@ -170,8 +171,8 @@ fn Router.fill(
   (b, now) = (@events[job.event].bath, job.ready)
   @choose_draws(job, row, state)
   bath = @day.baths[b]
-  for draw in @offers {
-    (t, liters) = (draw.tank, draw.drawn)
+  for draw in @draws {
+    (t, liters) = (draw.tank, draw.liters)
     at = max(job.ready, state.free_at[t])
     minutes = @day.tanks[t].minutes_for(liters)
     emit(Transfer { at, minutes, source: :tank(t), target: :bath(b), liters })
