@@ -1,21 +1,10 @@
-import ./day { Step }
+import ./day { Bath, Step }
+import ./room { is_always_within }
 import ./samples { bath, limits, quality }
+import ./water { Liters, Quality }
 
 fn up_to(liters: Liters, water: Quality, worth: F64 = 1.0) -> Draw {
   Draw { tank: 0, most: liters, quality: water, worth, held: liters }
-}
-
-// Whether a bath that gets its fresh water first is within its limits after each of these lines.
-fn is_always_within(lines: [(Int, Quality)], target: Bath, fresh: Quality) -> Bool {
-  total = lines.sum(((liters, _)) => liters)
-  if total > target.liters { return false }
-  var held = Mixture {}.plus(target.liters - total, fresh)
-  for (liters, water) in lines {
-    held = held.plus(liters, water)
-    if not held.is_within(target.limits) { return false }
-  }
-
-  true
 }
 
 // Returns the liters that are drawn from each tank, after an `earlier` draw.
@@ -29,7 +18,7 @@ fn drawn(
   var draws = List.filled_by(tanks.size, tank => Draw { ..tanks[tank], tank })
   var blender = Blender()
   first = Draw { ..earlier, liters: earlier.most }
-  blender.choose(edit draws, target, Fill {}.after(first, target.limits, fresh), fresh, smallest)
+  blender.choose(edit draws, Room(target, fresh).after(first), smallest)
   draws.insert(0, first)
   expect is_always_within(draws.map(draw => (Int(draw.liters), draw.quality)), target, fresh)
   draws[1..].sorted_by(draw => draw.tank).map(draw => Int(draw.liters))
@@ -164,7 +153,7 @@ test "what one tank can't measure is left for the others" (
     draws.push(in_steps(1 + 3 * step, 5 * liters, quality(2 * color, 2 * salt)))
   }
 
-  blender.choose(edit draws, target, Fill {}, fresh, 1)
+  blender.choose(edit draws, Room(target, fresh), 1)
 
   // No tank that's left out could have been given a line.
   lines = draws.map(draw => (Int(draw.liters), draw.quality))

@@ -4,10 +4,11 @@
 // A bath books one transfer at a time, and only asks for its next tank once that has ended. So
 // tanks are asked for in order of time, and none stands idle while a bath waits for it.
 
-import ./blend { Blender, Fill }
+import ./blend { Blender }
 import ./day { Bath, Day, Event, Minute, last_minute }
 import ./draw { Draw }
 import ./meter
+import ./room { Room }
 import ./transfer { Transfer }
 import ./water { Liters, Quality, Water, max_liters }
 
@@ -36,7 +37,7 @@ type Job {
   event: Size,
   ready: Minute,             // when its machine is free for the next transfer
   turn: Size = 0,            // how far it has got through the file's tanks
-  fill: Fill = Fill {},      // what a fill has taken from them
+  room: Room,                // what more a fill can take from them
   blended: List<Size> = [],  // the tanks that it drew on though they were beyond its limits
   saved: Liters = 0,         // what an emptying has given them
 }
@@ -125,11 +126,10 @@ fn Job.mark_drawn(edit self, tank: Size, is_neat: Bool) {
 // Sets `draws` to a fill's next draws, in order, as far as the first that takes time.
 fn Router.choose_draws(edit self, job: Job, row: [Choice], state: State) {
   bath = @day.baths[@events[job.event].bath]
-  unfilled = bath.liters - job.fill.drawn.liters
   @draws.clear()
   for tank in @usable_tanks[job.event] {
     held = state.tanks[tank]
-    (wanted, quality) = (min(min(held.liters, unfilled), row[tank].moves), held.quality)
+    (wanted, quality) = (min(min(held.liters, job.room.unfilled), row[tank].moves), held.quality)
     if wanted == 0 { continue }
     if not job.may_draw(tank, quality.is_within(bath.limits)) { continue }
 
@@ -152,7 +152,7 @@ fn Router.choose_draws(edit self, job: Job, row: [Choice], state: State) {
   }
 
   if @draws.is_empty() { return }
-  @blender.choose(edit @draws, bath, job.fill, @day.fresh, @typical_liters / 100)
+  @blender.choose(edit @draws, job.room, @typical_liters / 100)
   @draws.retain(draw => draw.liters > 0)
 
   // The later draws may not be there when their turn comes, so they're chosen again then.
@@ -180,7 +180,7 @@ fn Router.fill(
     state.free_at[t] = at + minutes
     job.ready = at + minutes
     job.mark_drawn(t, draw.quality.is_within(bath.limits))
-    job.fill = job.fill.after(draw, bath.limits, @day.fresh)
+    job.room = job.room.after(draw)
   }
 
   if job.ready > now {
@@ -188,7 +188,7 @@ fn Router.fill(
     return 0.0
   }
 
-  reused = job.fill.drawn.liters
+  reused = bath.liters - job.room.unfilled
   if reused < bath.liters {
     emit(Transfer {
       at: bath.start,
@@ -198,7 +198,7 @@ fn Router.fill(
     })
   }
 
-  @received[b] = job.fill.topped_up(bath, @day.fresh).quality()
+  @received[b] = job.room.topped_up(bath.liters).quality()
   spared = bath.heating(@day.fresh.temp) - bath.heating(@received[b].temp)
   F64(reused) + F64(spared) * score_per_heating_unit
 }
@@ -275,7 +275,8 @@ pub fn Router.run(
     var job = state.next_job(if next < end { @events[next].at } else { last_minute }) else {
       if next == end { break }
       next += 1
-      Job { event: next - 1, ready: @events[next - 1].at }
+      event = @events[next - 1]
+      Job { event: next - 1, ready: event.at, room: Room(@day.baths[event.bath], @day.fresh) }
     }
 
     index = job.event
