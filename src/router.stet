@@ -32,15 +32,25 @@ fn worth(quality: Quality, bath: Bath, fresh: Quality) -> F64 {
   if bath.heating(fresh.temp) > 0 { 1.0 + warmth } else { 1.0 - warmth / 100.0 }
 }
 
-// A filling or an emptying that's under way.
-type Job {
-  event: Size,
-  ready: Minute,             // when its machine is free for the next transfer
-  turn: Size = 0,            // how far it has got through the file's tanks
-  room: Room,                // what more a fill can take from them
+// When an event can next book a transfer. Turns go by time, and then by event.
+type Turn { at: Minute, event: Size }
+
+type Filling {
+  room: Room,
+  next_neat: Size = 0,       // how far it has got through the tanks that it could take neat
   blended: List<Size> = [],  // the tanks that it drew on though they were beyond its limits
-  saved: Liters = 0,         // what an emptying has given them
 }
+
+type Emptying { next_tank: Size = 0, saved: Liters = 0 }
+
+type Work = filling(Filling) | emptying(Emptying)
+
+// An event that's under way.
+type Job { turn: Turn, work: Work }
+
+// A job pauses at each transfer that takes time, since other baths may use the tanks meanwhile. It
+// chooses the rest when its machine is free again, and is only scored once it has finished.
+type Progress = paused(until: Minute) | finished(score: F64)
 
 // The mill partway through a run.
 pub type State {
@@ -54,7 +64,13 @@ pub type Router {
   pub readonly events: List<Event>,
   pub readonly usable_tanks: List<List<Size>>,  // for each event
   pub readonly typical_liters: Liters,
-  received: List<Quality>,  // what each bath was last filled with
+
+  // What each bath was last filled with. Runs change this, but it isn't in State, which is copied
+  // for every trial and so mustn't grow with the day. They can share it, since a run only rewrites
+  // the baths whose fills it finishes, and does that before it empties them.
+  received: List<Quality>,
+
+  // These are only scratch space, which is kept to spare allocating.
   draws: List<Draw> = [],
   blender: Blender,
 }
@@ -115,102 +131,98 @@ pub fn Router.end_of_overlap(self, index: Size) -> Size {
 
 // A bath draws first on the tanks that it could take neat, in the file's order, so that the rest is
 // diluted as it arrives. It draws on each of the others once at most, in the order of its blend.
-fn Job.may_draw(self, tank: Size, is_neat: Bool) -> Bool {
-  if is_neat { @blended.is_empty() and tank >= @turn } else { not @blended.has(tank) }
+fn Filling.may_draw(self, tank: Size, quality: Quality) -> Bool {
+  if @room.takes_neat(quality) {
+    @blended.is_empty() and tank >= @next_neat
+  } else {
+    not @blended.has(tank)
+  }
 }
 
-fn Job.mark_drawn(edit self, tank: Size, is_neat: Bool) {
-  if is_neat { @turn = tank + 1 } else { @blended.push(tank) }
+fn Filling.add(edit self, draw: Draw) {
+  if @room.takes_neat(draw.quality) { @next_neat = draw.tank + 1 } else { @blended.push(draw.tank) }
+  @room = @room.after(draw)
 }
 
-// Sets `draws` to a fill's next draws, in order, as far as the first that takes time.
-fn Router.choose_draws(edit self, job: Job, row: [Choice], state: State) {
-  bath = @day.baths[@events[job.event].bath]
+// Sets `draws` to the best blend for the rest of a fill, in order.
+fn Router.choose_draws(edit self, turn: Turn, filling: Filling, row: [Choice], state: State) {
+  bath = @day.baths[@events[turn.event].bath]
+  deadline = @day.fill_deadline(bath)
   @draws.clear()
-  for tank in @usable_tanks[job.event] {
-    held = state.tanks[tank]
-    (wanted, quality) = (min(min(held.liters, job.room.unfilled), row[tank].moves), held.quality)
-    if wanted == 0 { continue }
-    if not job.may_draw(tank, quality.is_within(bath.limits)) { continue }
+  for t in @usable_tanks[turn.event] {
+    held = state.tanks[t]
+    wanted = min(min(held.liters, filling.room.unfilled), row[t].moves)
+    if wanted == 0 or not filling.may_draw(t, held.quality) { continue }
 
-    at = max(job.ready, state.free_at[tank])
-    in_time = @day.tanks[tank].liters_between(at, @day.fill_deadline(bath))
-    step = @day.tanks[tank].step
-    liters = meter.most_drawn(min(wanted, in_time), held.liters, step)
-    if liters == 0 { continue }
+    tank = @day.tanks[t]
+    in_time = tank.liters_between(max(turn.at, state.free_at[t]), deadline)
+    most = meter.most_drawn(min(wanted, in_time), held.liters, tank.step)
+    if most == 0 { continue }
     @draws.push(Draw {
-      tank,
-      most: liters,
-      quality,
-      worth: worth(quality, bath, @day.fresh),
+      tank: t,
+      most,
+      quality: held.quality,
+      worth: worth(held.quality, bath, @day.fresh),
       held: held.liters,
-      step,
-      most_in_time: @day.tanks[tank].flow.map(
-        flow => flow * (@day.fill_deadline(bath) - job.ready)
-      ),
+      step: tank.step,
+      most_in_time: tank.flow.map(flow => flow * (deadline - turn.at)),
     })
   }
 
-  if @draws.is_empty() { return }
-  @blender.choose(edit @draws, job.room, @typical_liters / 100)
-  @draws.retain(draw => draw.liters > 0)
-
-  // The later draws may not be there when their turn comes, so they're chosen again then.
-  slow = @draws.find_where(draw => @day.tanks[draw.tank].flow is not none) else return
-  @draws.truncate(slow + 1)
+  if not @draws.is_empty() {
+    @blender.choose(edit @draws, filling.room, @typical_liters / 100)
+  }
 }
 
 // Fresh water goes in first, but how much is only known once the draws are over.
 fn Router.fill(
   edit self,
-  edit job: Job,
+  turn: Turn,
+  edit filling: Filling,
   row: [Choice],
   edit state: State,
   emit: fn(Transfer),
-) -> F64 {
-  (b, now) = (@events[job.event].bath, job.ready)
-  @choose_draws(job, row, state)
-  bath = @day.baths[b]
+) -> Progress {
+  b = @events[turn.event].bath
+  @choose_draws(turn, filling, row, state)
   for draw in @draws {
     (t, liters) = (draw.tank, draw.liters)
-    at = max(job.ready, state.free_at[t])
-    minutes = @day.tanks[t].minutes_for(liters)
+    if liters == 0 { continue }
+    (at, minutes) = (max(turn.at, state.free_at[t]), @day.tanks[t].minutes_for(liters))
     emit(Transfer { at, minutes, source: :tank(t), target: :bath(b), liters })
     state.tanks[t].liters -= liters
     state.free_at[t] = at + minutes
-    job.ready = at + minutes
-    job.mark_drawn(t, draw.quality.is_within(bath.limits))
-    job.room = job.room.after(draw)
+    filling.add(draw)
+
+    // The later draws may not be there when this one ends, so they're chosen again then.
+    if minutes > 0 { return :paused(at + minutes) }
   }
 
-  if job.ready > now {
-    state.jobs.push(job)
-    return 0.0
+  (bath, fresh) = (@day.baths[b], filling.room.unfilled)
+  if fresh > 0 {
+    emit(Transfer { at: bath.start, source: :fresh, target: :bath(b), liters: fresh })
   }
 
-  reused = bath.liters - job.room.unfilled
-  if reused < bath.liters {
-    emit(Transfer {
-      at: bath.start,
-      source: :fresh,
-      target: :bath(b),
-      liters: bath.liters - reused,
-    })
-  }
-
-  @received[b] = job.room.topped_up(bath.liters).quality()
+  @received[b] = filling.room.topped_up(bath.liters).quality()
   spared = bath.heating(@day.fresh.temp) - bath.heating(@received[b].temp)
-  F64(reused) + F64(spared) * score_per_heating_unit
+  :finished(F64(bath.liters - fresh) + F64(spared) * score_per_heating_unit)
 }
 
-fn Router.empty(self, edit job: Job, row: [Choice], edit state: State, emit: fn(Transfer)) -> F64 {
-  (b, now) = (@events[job.event].bath, job.ready)
+fn Router.empty(
+  self,
+  turn: Turn,
+  edit emptying: Emptying,
+  row: [Choice],
+  edit state: State,
+  emit: fn(Transfer),
+) -> Progress {
+  (b, now) = (@events[turn.event].bath, turn.at)
   bath = @day.baths[b]
-  for t in @usable_tanks[job.event] {
-    if t < job.turn or row[t].moves == 0 { continue }
+  for t in @usable_tanks[turn.event] {
+    if t < emptying.next_tank or row[t].moves == 0 { continue }
     (tank, held) = (@day.tanks[t], state.tanks[t])
     kept = meter.most_kept(row[t].keeps, held.liters, tank.step)
-    wanted = min(min(bath.leaves.liters - job.saved, row[t].moves), tank.capacity - kept)
+    wanted = min(min(bath.leaves.liters - emptying.saved, row[t].moves), tank.capacity - kept)
     if wanted == 0 { continue }
 
     // The tank is drained while it would be idle, if there's time, so that the bath needn't wait.
@@ -236,25 +248,46 @@ fn Router.empty(self, edit job: Job, row: [Choice], edit state: State, emit: fn(
     quality = bath.used_quality(@received[b], @day.fresh)
     state.tanks[t] = Water { liters: kept, quality: held.quality }.mixed_with(liters, quality)
     state.free_at[t] = at + minutes
-    job.saved += liters
-    if minutes > 0 {
-      state.jobs.push(Job { ..job, ready: at + minutes, turn: t + 1 })
-      return 0.0
-    }
+    emptying = Emptying { next_tank: t + 1, saved: emptying.saved + liters }
+    if minutes > 0 { return :paused(at + minutes) }
   }
 
-  left = bath.leaves.liters - job.saved
+  left = bath.leaves.liters - emptying.saved
   if left > 0 {
     emit(Transfer { at: now, source: :bath(b), target: :drain, liters: left })
   }
 
-  -cost_per_stored_liter * F64(job.saved)
+  :finished(-cost_per_stored_liter * F64(emptying.saved))
 }
 
-// Removes and returns the job whose turn is next, if it's ready by `minute`.
+fn Router.new_job(self, index: Size) -> Job {
+  event = @events[index]
+  work: Work = match event.action {
+    :fill => :filling(Filling { room: Room(@day.baths[event.bath], @day.fresh) })
+    :empty => :emptying(Emptying {})
+  }
+
+  Job { turn: Turn { at: event.at, event: index }, work }
+}
+
+// Books a job's transfers, as far as the first that takes time.
+fn Router.take_turn(
+  edit self,
+  edit job: Job,
+  row: [Choice],
+  edit state: State,
+  emit: fn(Transfer),
+) -> Progress {
+  match edit job.work {
+    :filling(filling) => @fill(job.turn, edit filling, row, edit state, emit)
+    :emptying(emptying) => @empty(job.turn, edit emptying, row, edit state, emit)
+  }
+}
+
+// Removes and returns the job whose turn is next, if that's by `minute`.
 fn State.next_job(edit self, minute: Minute) -> Job? {
-  first = try @jobs.find_min_by(job => (job.ready, job.event))
-  if @jobs[first].ready <= minute { @jobs.swap_remove(first) } else { none }
+  first = try @jobs.find_min_by(job => (job.turn.at, job.turn.event))
+  if @jobs[first].turn.at <= minute { @jobs.swap_remove(first) } else { none }
 }
 
 // Runs the events from `first` up to `end`, and returns their score. The earlier events must have
@@ -275,20 +308,21 @@ pub fn Router.run(
     var job = state.next_job(if next < end { @events[next].at } else { last_minute }) else {
       if next == end { break }
       next += 1
-      event = @events[next - 1]
-      Job { event: next - 1, ready: event.at, room: Room(@day.baths[event.bath], @day.fresh) }
+      @new_job(next - 1)
     }
 
-    index = job.event
-    score += match @events[index].action {
-      :fill => @fill(edit job, choices[index], edit state, transfer => {
-        transfers += 1
-        emit(index, transfer)
-      })
-      :empty => @empty(edit job, choices[index], edit state, transfer => {
-        transfers += 1
-        emit(index, transfer)
-      })
+    event = job.turn.event
+    progress = @take_turn(edit job, choices[event], edit state, transfer => {
+      transfers += 1
+      emit(event, transfer)
+    })
+
+    match progress {
+      :finished(points) => score += points
+      :paused(until) => {
+        job.turn.at = until
+        state.jobs.push(job)
+      }
     }
   }
 
