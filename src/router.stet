@@ -5,7 +5,7 @@
 // tanks are asked for in order of time, and none stands idle while a bath waits for it.
 
 import ./blend { Blender }
-import ./day { Bath, Day, Event, Minute, last_minute }
+import ./day { Bath, Day, Event, Minute, Minutes, last_minute }
 import ./draw { Draw }
 import ./meter
 import ./room { Room }
@@ -41,7 +41,10 @@ type Filling {
   blended: List<Size> = [],  // the tanks that it drew on though they were beyond its limits
 }
 
-type Emptying { next_tank: Size = 0, saved: Liters = 0 }
+type Emptying {
+  left: Liters,  // what's still in the bath
+  next_tank: Size = 0,
+}
 
 type Work = filling(Filling) | emptying(Emptying)
 
@@ -208,6 +211,51 @@ fn Router.fill(
   :finished(F64(bath.liters - fresh) + F64(spared) * score_per_heating_unit)
 }
 
+// What an emptying gives to one tank, and what's drained from the tank first to make way.
+type Save { tank: Size, at: Minute, liters: Liters, dumped: Liters }
+
+// Returns the most that a bath can save in a tank, of the liters that it has `left`, if that's any.
+fn Router.choose_save(
+  self,
+  turn: Turn,
+  left: Liters,
+  t: Size,
+  choice: Choice,
+  state: State,
+) -> Save? {
+  (tank, held) = (@day.tanks[t], state.tanks[t].liters)
+  kept = meter.most_kept(choice.keeps, held, tank.step)
+  wanted = min(min(left, choice.moves), tank.capacity - kept)
+  if wanted == 0 { return none }
+
+  // The tank is drained while it would be idle, if there's time, so that the bath needn't wait.
+  dumped = held - kept
+  at = max(turn.at, state.free_at[t] + tank.minutes_for(dumped))
+  in_time = tank.liters_between(at, @deadline(@events[turn.event]))
+  liters = meter.whole_steps(min(wanted, in_time), tank.step)
+  if liters == 0 { none } else { Save { tank: t, at, liters, dumped } }
+}
+
+// Drains a tank so as to finish just as its save begins.
+fn Router.make_way(self, save: Save, edit state: State, emit: fn(Transfer)) {
+  (t, liters) = (save.tank, save.dumped)
+  minutes = @day.tanks[t].minutes_for(liters)
+  emit(Transfer { at: save.at - minutes, minutes, source: :tank(t), target: :drain, liters })
+  state.tanks[t].liters -= liters
+}
+
+// Pours bath `b`'s used water into a tank, and returns the minutes that it takes.
+fn Router.pour(self, b: Size, save: Save, edit state: State, emit: fn(Transfer)) -> Minutes {
+  (t, at, liters) = (save.tank, save.at, save.liters)
+  minutes = @day.tanks[t].minutes_for(liters)
+  emit(Transfer { at, minutes, source: :bath(b), target: :tank(t), liters })
+  quality = @day.baths[b].used_quality(@received[b], @day.fresh)
+  state.tanks[t] = state.tanks[t].mixed_with(liters, quality)
+  state.free_at[t] = at + minutes
+  minutes
+}
+
+// A bath saves in the order of the file's tanks, and the drain takes the rest.
 fn Router.empty(
   self,
   turn: Turn,
@@ -216,55 +264,30 @@ fn Router.empty(
   edit state: State,
   emit: fn(Transfer),
 ) -> Progress {
-  (b, now) = (@events[turn.event].bath, turn.at)
-  bath = @day.baths[b]
+  b = @events[turn.event].bath
   for t in @usable_tanks[turn.event] {
     if t < emptying.next_tank or row[t].moves == 0 { continue }
-    (tank, held) = (@day.tanks[t], state.tanks[t])
-    kept = meter.most_kept(row[t].keeps, held.liters, tank.step)
-    wanted = min(min(bath.leaves.liters - emptying.saved, row[t].moves), tank.capacity - kept)
-    if wanted == 0 { continue }
-
-    // The tank is drained while it would be idle, if there's time, so that the bath needn't wait.
-    dumped = held.liters - kept
-    draining = tank.minutes_for(dumped)
-    at = max(now, state.free_at[t] + draining)
-    in_time = tank.liters_between(at, @day.empty_deadline(bath))
-    liters = meter.whole_steps(min(wanted, in_time), tank.step)
-    if liters == 0 { continue }
-
-    if dumped > 0 {
-      emit(Transfer {
-        at: at - draining,
-        minutes: draining,
-        source: :tank(t),
-        target: :drain,
-        liters: dumped,
-      })
-    }
-
-    minutes = tank.minutes_for(liters)
-    emit(Transfer { at, minutes, source: :bath(b), target: :tank(t), liters })
-    quality = bath.used_quality(@received[b], @day.fresh)
-    state.tanks[t] = Water { liters: kept, quality: held.quality }.mixed_with(liters, quality)
-    state.free_at[t] = at + minutes
-    emptying = Emptying { next_tank: t + 1, saved: emptying.saved + liters }
-    if minutes > 0 { return :paused(at + minutes) }
+    save = @choose_save(turn, emptying.left, t, row[t], state) else continue
+    if save.dumped > 0 { @make_way(save, edit state, emit) }
+    minutes = @pour(b, save, edit state, emit)
+    emptying = Emptying { left: emptying.left - save.liters, next_tank: t + 1 }
+    if minutes > 0 { return :paused(save.at + minutes) }
   }
 
-  left = bath.leaves.liters - emptying.saved
+  left = emptying.left
   if left > 0 {
-    emit(Transfer { at: now, source: :bath(b), target: :drain, liters: left })
+    emit(Transfer { at: turn.at, source: :bath(b), target: :drain, liters: left })
   }
 
-  :finished(-cost_per_stored_liter * F64(emptying.saved))
+  :finished(-cost_per_stored_liter * F64(@day.baths[b].leaves.liters - left))
 }
 
 fn Router.new_job(self, index: Size) -> Job {
   event = @events[index]
+  bath = @day.baths[event.bath]
   work: Work = match event.action {
-    :fill => :filling(Filling { room: Room(@day.baths[event.bath], @day.fresh) })
-    :empty => :emptying(Emptying {})
+    :fill => :filling(Filling { room: Room(bath, @day.fresh) })
+    :empty => :emptying(Emptying { left: bath.leaves.liters })
   }
 
   Job { turn: Turn { at: event.at, event: index }, work }
