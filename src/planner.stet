@@ -37,24 +37,48 @@ type Search {
   rng: random.Rng = random.new(1),  // The seed is fixed, so a day always gets the same plan.
 }
 
-// The events from `first` up to `end` may change, and those up to `horizon` are scored.
-type Window { first: Size, end: Size, horizon: Size, state: State }
+// The mill just before an event. A change from there on is scored without running the earlier ones.
+type Checkpoint { event: Size, state: State }
 
-// Returns the tanks that the window's first event can use.
-fn Search.tanks_for(self, window: Window) -> List<Size> { @router.usable_tanks[window.first] }
-
-fn Search.score(edit self, window: Window) -> F64 {
-  var state = copy window.state
-  @router.run(@choices, window.first, window.horizon, edit state, (_, _) => {})
+fn Search.start_of_day(self) -> Checkpoint {
+  Checkpoint { event: 0, state: @router.opening_state() }
 }
 
-// Returns the liters that the window's first event moves to or from a tank, and those that are
-// drained from it to make way.
-fn Search.amounts(edit self, window: Window, tank: Size) -> (Liters, Liters) {
-  var moved: Liters = 0, dumped: Liters = 0, state = copy window.state
-  end = @router.end_of_overlap(window.first)
-  _ = @router.run(@choices, window.first, end, edit state, (event, transfer) => {
-    if event != window.first or transfer.tank() != tank { return }
+// Returns where the next `count` events end, or the day does.
+fn Search.end_after(self, here: Checkpoint, count: Size) -> Size {
+  min(here.event + count, @choices.size)
+}
+
+// Returns the score of the next `horizon` events.
+fn Search.score(edit self, here: Checkpoint, horizon: Size) -> F64 {
+  var state = copy here.state
+  @router.run(@choices, here.event, @end_after(here, horizon), edit state, (_, _) => {})
+}
+
+fn Search.score_of_day(edit self) -> F64 { @score(@start_of_day(), @choices.size) }
+
+// Goes through the day, and calls `visit` at every `stride` events. That may change the choices
+// from there on.
+fn Search.walk(edit self, stride: Size, visit: fn(edit Search, Checkpoint)) {
+  var here = @start_of_day()
+  while here.event < @choices.size {
+    visit(edit self, here)
+    next = @end_after(here, stride)
+    _ = @router.run(@choices, here.event, next, edit here.state, (_, _) => {}, will_continue: true)
+    here.event = next
+  }
+}
+
+// Returns the tanks that this event can use.
+fn Search.tanks_for(self, here: Checkpoint) -> List<Size> { @router.usable_tanks[here.event] }
+
+// Returns the liters that this event moves to or from a tank, and those that are drained from it to
+// make way.
+fn Search.amounts(edit self, here: Checkpoint, tank: Size) -> (Liters, Liters) {
+  var moved: Liters = 0, dumped: Liters = 0, state = copy here.state
+  end = @router.end_of_overlap(here.event)
+  _ = @router.run(@choices, here.event, end, edit state, (event, transfer) => {
+    if event != here.event or transfer.tank() != tank { return }
     if transfer.target is :drain { dumped = transfer.liters } else { moved = transfer.liters }
   })
 
@@ -108,22 +132,24 @@ fn Search.is_plainer(self, index: Size, before: [Choice]) -> Bool {
   @choices[index].count(choice => choice == usual) > before.count(choice => choice == usual)
 }
 
-// Puts back the choices from the window's first event on.
-fn Search.restore(edit self, window: Window, rows: [List<Choice>]) {
-  for offset, row in rows { @choices[window.first + offset] = row }
+// Puts back the choices from this event on.
+fn Search.restore(edit self, here: Checkpoint, rows: [List<Choice>]) {
+  for offset, row in rows { @choices[here.event + offset] = row }
 }
 
-fn Search.anneal(edit self, window: Window, trials: Int, boldness: F64) {
-  var current = @score(window)
-  var best = current, best_choices = copy @choices[window.first..window.end]
+// Anneals the choices of the window of events that begins here, and keeps the best that it finds.
+fn Search.anneal_window(edit self, here: Checkpoint, sweep: Sweep, effort: Int) {
+  (first, end, trials) = (here.event, @end_after(here, sweep.width), sweep.trials * effort)
+  var current = @score(here, sweep.horizon)
+  var best = current, best_choices = copy @choices[first..end]
   for trial in 0..trials {
-    index = window.first + @rng.below(window.end - window.first)
+    index = first + @rng.below(end - first)
     before = copy @choices[index]
     @vary(index)
     if @choices[index] == before { continue }
 
-    score = @score(window)
-    risk = boldness * F64(@router.typical_liters) * 0.01.pow(F64(trial) / F64(trials))
+    score = @score(here, sweep.horizon)
+    risk = sweep.boldness * F64(@router.typical_liters) * 0.01.pow(F64(trial) / F64(trials))
     is_accepted = if score == current {
       @is_plainer(index, before)
     } else {
@@ -138,56 +164,55 @@ fn Search.anneal(edit self, window: Window, trials: Int, boldness: F64) {
     current = score
     if current >= best {
       best = current
-      best_choices = copy @choices[window.first..window.end]
+      best_choices = copy @choices[first..end]
     }
   }
 
-  @restore(window, best_choices)
+  @restore(here, best_choices)
 }
 
 // A choice to drain a tank may find nothing to drain. It would still throw away whatever an earlier
-// bath went on to save there, so that saving it would look useless. This forgets such choices, for
-// the window's first event.
-fn Search.drop_idle_drains(edit self, window: Window) {
-  for tank in @tanks_for(window) {
-    if @choices[window.first][tank].keeps < max_liters and @amounts(window, tank).1 == 0 {
-      @choices[window.first][tank].keeps = max_liters
+// bath went on to save there, so that saving it would look useless. This forgets such choices.
+fn Search.drop_idle_drains(edit self, here: Checkpoint) {
+  for tank in @tanks_for(here) {
+    if @choices[here.event][tank].keeps < max_liters and @amounts(here, tank).1 == 0 {
+      @choices[here.event][tank].keeps = max_liters
     }
   }
 }
 
 // A blend can spend a fill's liters or minutes on tanks that round down to little, and leaving out
-// one just lets in the next. This has the window's first event draw on each tank alone.
-fn Search.try_one_tank(edit self, window: Window) {
-  if @router.events[window.first].action is :empty { return }
-  var best = @score(window)
-  for tank in @tanks_for(window) {
-    before = copy @choices[window.first]
-    for t, edit choice in @choices[window.first] {
+// one just lets in the next. This has this event draw on each tank alone.
+fn Search.try_one_tank(edit self, here: Checkpoint) {
+  if @router.events[here.event].action is :empty { return }
+  var best = @score(here, far_horizon)
+  for tank in @tanks_for(here) {
+    before = copy @choices[here.event]
+    for t, edit choice in @choices[here.event] {
       choice.moves = if t == tank { max_liters } else { 0 }
     }
 
-    score = @score(window)
-    if score > best + least_gain { best = score } else { @choices[window.first] = before }
+    score = @score(here, far_horizon)
+    if score > best + least_gain { best = score } else { @choices[here.event] = before }
   }
 }
 
-// Random changes can miss a plain gain. This has the window's first event move all that it can, to
+// Random changes can miss a plain gain. This has this event move all that it can, to
 // or from each tank in turn, and keeps what helps.
-fn Search.try_each_tank(edit self, window: Window) {
-  var best = @score(window)
-  for tank in @tanks_for(window) {
-    before = @choices[window.first][tank]
+fn Search.try_each_tank(edit self, here: Checkpoint) {
+  var best = @score(here, far_horizon)
+  for tank in @tanks_for(here) {
+    before = @choices[here.event][tank]
     if before.moves == max_liters { continue }
-    @choices[window.first][tank].moves = max_liters
-    score = @score(window)
-    if score > best + least_gain { best = score } else { @choices[window.first][tank] = before }
+    @choices[here.event][tank].moves = max_liters
+    score = @score(here, far_horizon)
+    if score > best + least_gain { best = score } else { @choices[here.event][tank] = before }
   }
 }
 
-// Returns the next event after the window's first that drains this tank.
-fn Search.next_drain(self, window: Window, tank: Size) -> Size? {
-  for index in window.first + 1..window.horizon {
+// Returns the next event after this one that drains this tank.
+fn Search.next_drain(self, here: Checkpoint, tank: Size) -> Size? {
+  for index in here.event + 1..@end_after(here, far_horizon) {
     if @choices[index][tank].keeps < max_liters { return index }
   }
 
@@ -196,89 +221,70 @@ fn Search.next_drain(self, window: Window, tank: Size) -> Size? {
 
 // A save looks useless if what's in the tank would spoil it, and draining that first looks useless
 // too if the tank is drained again for a later save. So this tries both changes at once: each tank
-// is drained for the window's first event, in place of the next time.
-fn Search.try_draining_sooner(edit self, window: Window) {
-  if @router.events[window.first].action is :fill { return }
-  var best = @score(window)
-  for tank in @tanks_for(window) {
-    last = @next_drain(window, tank) else window.first
-    before = copy @choices[window.first..last + 1]
+// is drained for this event, in place of the next time.
+fn Search.try_draining_sooner(edit self, here: Checkpoint) {
+  if @router.events[here.event].action is :fill { return }
+  var best = @score(here, far_horizon)
+  for tank in @tanks_for(here) {
+    last = @next_drain(here, tank) else here.event
+    before = copy @choices[here.event..last + 1]
     @choices[last][tank].keeps = max_liters
-    @choices[window.first][tank] = Choice { moves: max_liters, keeps: 0 }
-    score = @score(window)
-    if score > best + least_gain { best = score } else { @restore(window, before) }
+    @choices[here.event][tank] = Choice { moves: max_liters, keeps: 0 }
+    score = @score(here, far_horizon)
+    if score > best + least_gain { best = score } else { @restore(here, before) }
   }
 }
 
 // Climbs from one amount to a better one, up to the tank's capacity, by steps that shrink to a
-// single liter. `set` puts an amount into the first event's choice for the tank.
-fn Search.tune(edit self, window: Window, tank: Size, start: Liters, set: fn(edit Choice, Liters)) {
+// single liter. `set` puts an amount into this event's choice for the tank.
+fn Search.tune(
+  edit self,
+  here: Checkpoint,
+  tank: Size,
+  start: Liters,
+  set: fn(edit Choice, Liters),
+) {
   most = @router.day.tanks[tank].capacity
-  var liters = start, best = @score(window), step = most
+  var liters = start, best = @score(here, far_horizon), step = most
   while step > 0 {
     was = liters
     for candidate in [max(was - step, 0), min(was + step, most)] {
       if candidate == was { continue }
-      before = @choices[window.first][tank]
-      set(edit @choices[window.first][tank], candidate)
-      score = @score(window)
+      before = @choices[here.event][tank]
+      set(edit @choices[here.event][tank], candidate)
+      score = @score(here, far_horizon)
       if score > best + least_gain {
         best = score
         liters = candidate
         break
       }
 
-      @choices[window.first][tank] = before
+      @choices[here.event][tank] = before
     }
 
     if liters == was { step /= 2 }
   }
 }
 
-// Annealing leaves amounts that are only roughly right. This settles those of the window's first
-// event, so that a tank isn't given more than will be used, or a little too much for a later bath.
-fn Search.settle(edit self, window: Window) {
-  for tank in @tanks_for(window) {
-    (moved, dumped) = @amounts(window, tank)
+// Annealing leaves amounts that are only roughly right. This settles those of one event, so that a
+// tank isn't given more than will be used, or a little too much for a later bath.
+fn Search.settle(edit self, here: Checkpoint) {
+  for tank in @tanks_for(here) {
+    (moved, dumped) = @amounts(here, tank)
     if moved == 0 { continue }
-    @tune(window, tank, moved, (edit choice, liters) => choice.moves = liters)
+    @tune(here, tank, moved, (edit choice, liters) => choice.moves = liters)
     if dumped > 0 {
-      kept = @choices[window.first][tank].keeps
-      @tune(window, tank, kept, (edit choice, liters) => choice.keeps = liters)
+      kept = @choices[here.event][tank].keeps
+      @tune(here, tank, kept, (edit choice, liters) => choice.keeps = liters)
     }
-  }
-}
-
-// Calls `improve` with each window in turn.
-fn Search.slide(edit self, width: Size, horizon: Size, improve: fn(edit Search, Window)) {
-  count = @choices.size
-  var window = Window { first: 0, end: 0, horizon: 0, state: @router.opening_state() }
-  while window.first < count {
-    window.end = min(window.first + width, count)
-    window.horizon = min(window.first + horizon, count)
-    improve(edit self, window)
-
-    next = min(window.first + width.ceil_div(2), count)
-    _ = @router.run(
-      @choices,
-      window.first,
-      next,
-      edit window.state,
-      (_, _) => {},
-      will_continue: true,
-    )
-    window.first = next
   }
 }
 
 // Anneals the whole day, and then polishes it.
 fn Search.improve(edit self, effort: Int) {
   for sweep in sweeps {
-    @slide(sweep.width, sweep.horizon, (edit state, window) => {
-      state.anneal(window, sweep.trials * effort, sweep.boldness)
-    })
-
-    @slide(1, 1, (edit state, window) => state.drop_idle_drains(window))
+    @walk(sweep.width.ceil_div(2), (edit search, here) => search.anneal_window(here, sweep, effort))
+    @walk(1, (edit search, here) => search.drop_idle_drains(here))
   }
 
   @polish()
@@ -286,15 +292,13 @@ fn Search.improve(edit self, effort: Int) {
 
 // Makes the changes that can be tried one by one, with nothing left to chance.
 fn Search.polish(edit self) {
-  @slide(1, far_horizon, (edit state, window) => {
-    state.try_one_tank(window)
-    state.try_each_tank(window)
-    state.try_draining_sooner(window)
+  @walk(1, (edit search, here) => {
+    search.try_one_tank(here)
+    search.try_each_tank(here)
+    search.try_draining_sooner(here)
   })
 
-  for _ in 0..2 {
-    @slide(1, far_horizon, (edit state, window) => state.settle(window))
-  }
+  for _ in 0..2 { @walk(1, (edit search, here) => search.settle(here)) }
 }
 
 // Pumps and steps make many plans that no one change improves, since a gain needs two baths to give
@@ -302,11 +306,6 @@ fn Search.polish(edit self) {
 fn attempts(day: Day) -> Int {
   if day.tanks.all(tank => tank.flow is none and tank.step == 1) { return 1 }
   max(80 / (day.baths.size + 5), 1)
-}
-
-fn Search.score_of_day(edit self) -> F64 {
-  count = @choices.size
-  @score(Window { first: 0, end: count, horizon: count, state: @router.opening_state() })
 }
 
 // Returns the best of several searches.
