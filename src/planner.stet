@@ -132,11 +132,6 @@ fn Search.is_plainer(self, index: Size, before: [Choice]) -> Bool {
   @choices[index].count(choice => choice == usual) > before.count(choice => choice == usual)
 }
 
-// Puts back the choices from this event on.
-fn Search.restore(edit self, here: Checkpoint, rows: [List<Choice>]) {
-  for offset, row in rows { @choices[here.event + offset] = row }
-}
-
 // Anneals the choices of the window of events that begins here, and keeps the best that it finds.
 fn Search.anneal_window(edit self, here: Checkpoint, sweep: Sweep, effort: Int) {
   (first, end, trials) = (here.event, @end_after(here, sweep.width), sweep.trials * effort)
@@ -168,7 +163,7 @@ fn Search.anneal_window(edit self, here: Checkpoint, sweep: Sweep, effort: Int) 
     }
   }
 
-  @restore(here, best_choices)
+  for offset, row in best_choices { @choices[first + offset] = row }
 }
 
 // A choice to drain a tank may find nothing to drain. It would still throw away whatever an earlier
@@ -181,39 +176,52 @@ fn Search.drop_idle_drains(edit self, here: Checkpoint) {
   }
 }
 
+// A new choice for one event and tank.
+type Change { event: Size, tank: Size, choice: Choice }
+
+fn Search.apply(edit self, changes: [Change]) {
+  for change in changes { @choices[change.event][change.tank] = change.choice }
+}
+
+// Keeps these changes if they beat `best`, which is the score without them, and otherwise undoes
+// them. Returns whether they were kept.
+fn Search.try_changes(edit self, here: Checkpoint, changes: [Change], edit best: F64) -> Bool {
+  undo = changes.map(change => Change { ..change, choice: @choices[change.event][change.tank] })
+  @apply(changes)
+  score = @score(here, far_horizon)
+  is_better = score > best + least_gain
+  if is_better { best = score } else { @apply(undo) }
+  is_better
+}
+
+// Returns the change that has this event move up to so many liters to or from a tank.
+fn Search.moving(self, here: Checkpoint, tank: Size, moves: Liters) -> Change {
+  Change { event: here.event, tank, choice: Choice { ..@choices[here.event][tank], moves } }
+}
+
 // A blend can spend a fill's liters or minutes on tanks that round down to little, and leaving out
-// one just lets in the next. This has this event draw on each tank alone.
-fn Search.try_one_tank(edit self, here: Checkpoint) {
-  if @router.events[here.event].action is :empty { return }
-  var best = @score(here, far_horizon)
+// one just lets in the next. This has a fill draw on each tank alone.
+fn Search.try_each_tank_alone(edit self, here: Checkpoint, edit best: F64) {
   for tank in @tanks_for(here) {
-    before = copy @choices[here.event]
-    for t, edit choice in @choices[here.event] {
-      choice.moves = if t == tank { max_liters } else { 0 }
-    }
-
-    score = @score(here, far_horizon)
-    if score > best + least_gain { best = score } else { @choices[here.event] = before }
+    var changes = @router.day.every_tank().map(t => @moving(here, t, 0))
+    changes[tank] = @moving(here, tank, max_liters)
+    _ = @try_changes(here, changes, edit best)
   }
 }
 
-// Random changes can miss a plain gain. This has this event move all that it can, to
-// or from each tank in turn, and keeps what helps.
-fn Search.try_each_tank(edit self, here: Checkpoint) {
-  var best = @score(here, far_horizon)
+// Random changes can miss a plain gain. This has an event move all that it can, to or from each
+// tank in turn.
+fn Search.try_moving_all(edit self, here: Checkpoint, edit best: F64) {
   for tank in @tanks_for(here) {
-    before = @choices[here.event][tank]
-    if before.moves == max_liters { continue }
-    @choices[here.event][tank].moves = max_liters
-    score = @score(here, far_horizon)
-    if score > best + least_gain { best = score } else { @choices[here.event][tank] = before }
+    if @choices[here.event][tank].moves == max_liters { continue }
+    _ = @try_changes(here, [@moving(here, tank, max_liters)], edit best)
   }
 }
 
-// Returns the next event after this one that drains this tank.
+// Returns the next event after this one that drains a tank.
 fn Search.next_drain(self, here: Checkpoint, tank: Size) -> Size? {
-  for index in here.event + 1..@end_after(here, far_horizon) {
-    if @choices[index][tank].keeps < max_liters { return index }
+  for event in here.event + 1..@end_after(here, far_horizon) {
+    if @choices[event][tank].keeps < max_liters { return event }
   }
 
   none
@@ -221,45 +229,47 @@ fn Search.next_drain(self, here: Checkpoint, tank: Size) -> Size? {
 
 // A save looks useless if what's in the tank would spoil it, and draining that first looks useless
 // too if the tank is drained again for a later save. So this tries both changes at once: each tank
-// is drained for this event, in place of the next time.
-fn Search.try_draining_sooner(edit self, here: Checkpoint) {
-  if @router.events[here.event].action is :fill { return }
-  var best = @score(here, far_horizon)
+// is drained for this emptying, in place of the next time.
+fn Search.try_draining_sooner(edit self, here: Checkpoint, edit best: F64) {
   for tank in @tanks_for(here) {
-    last = @next_drain(here, tank) else here.event
-    before = copy @choices[here.event..last + 1]
-    @choices[last][tank].keeps = max_liters
-    @choices[here.event][tank] = Choice { moves: max_liters, keeps: 0 }
-    score = @score(here, far_horizon)
-    if score > best + least_gain { best = score } else { @restore(here, before) }
+    choice = Choice { moves: max_liters, keeps: 0 }
+    var changes: List<Change> = [Change { event: here.event, tank, choice }]
+    if @next_drain(here, tank) is some(later) {
+      undrained = Choice { ..@choices[later][tank], keeps: max_liters }
+      changes.push(Change { event: later, tank, choice: undrained })
+    }
+
+    _ = @try_changes(here, changes, edit best)
   }
 }
 
+fn Search.try_plain_gains(edit self, here: Checkpoint) {
+  action = @router.events[here.event].action
+  var best = @score(here, far_horizon)
+  if action is :fill { @try_each_tank_alone(here, edit best) }
+  @try_moving_all(here, edit best)
+  if action is :empty { @try_draining_sooner(here, edit best) }
+}
+
 // Climbs from one amount to a better one, up to the tank's capacity, by steps that shrink to a
-// single liter. `set` puts an amount into this event's choice for the tank.
+// single liter. `with_amount` gives this event's choice for the tank, at any amount.
 fn Search.tune(
   edit self,
   here: Checkpoint,
   tank: Size,
   start: Liters,
-  set: fn(edit Choice, Liters),
+  with_amount: fn(Liters) -> Choice,
 ) {
   most = @router.day.tanks[tank].capacity
   var liters = start, best = @score(here, far_horizon), step = most
   while step > 0 {
     was = liters
     for candidate in [max(was - step, 0), min(was + step, most)] {
-      if candidate == was { continue }
-      before = @choices[here.event][tank]
-      set(edit @choices[here.event][tank], candidate)
-      score = @score(here, far_horizon)
-      if score > best + least_gain {
-        best = score
+      change = Change { event: here.event, tank, choice: with_amount(candidate) }
+      if candidate != was and @try_changes(here, [change], edit best) {
         liters = candidate
         break
       }
-
-      @choices[here.event][tank] = before
     }
 
     if liters == was { step /= 2 }
@@ -272,10 +282,11 @@ fn Search.settle(edit self, here: Checkpoint) {
   for tank in @tanks_for(here) {
     (moved, dumped) = @amounts(here, tank)
     if moved == 0 { continue }
-    @tune(here, tank, moved, (edit choice, liters) => choice.moves = liters)
+    keeps = @choices[here.event][tank].keeps
+    @tune(here, tank, moved, liters => Choice { moves: liters, keeps })
     if dumped > 0 {
-      kept = @choices[here.event][tank].keeps
-      @tune(here, tank, kept, (edit choice, liters) => choice.keeps = liters)
+      moves = @choices[here.event][tank].moves
+      @tune(here, tank, keeps, liters => Choice { moves, keeps: liters })
     }
   }
 }
@@ -292,12 +303,7 @@ fn Search.improve(edit self, effort: Int) {
 
 // Makes the changes that can be tried one by one, with nothing left to chance.
 fn Search.polish(edit self) {
-  @walk(1, (edit search, here) => {
-    search.try_one_tank(here)
-    search.try_each_tank(here)
-    search.try_draining_sooner(here)
-  })
-
+  @walk(1, (edit search, here) => search.try_plain_gains(here))
   for _ in 0..2 { @walk(1, (edit search, here) => search.settle(here)) }
 }
 
