@@ -98,6 +98,21 @@ fn Search.in_whole_minutes(edit self, tank: Size, liters: Liters) -> Liters {
   if @rng.chance(0.5) { liters - liters % flow } else { liters }
 }
 
+// The random changes that can be made to what an event does with one tank.
+type Variation = move_none | move_all | nudge_moves | nudge_keeps | save_here_alone
+
+// One is picked from these, so a variation that's listed twice is twice as likely.
+const fill_variations: List<Variation> = [:move_none, :move_all, :nudge_moves]
+
+const empty_variations: List<Variation> = [
+  :move_none,
+  :move_all,
+  :nudge_moves,
+  :nudge_keeps,
+  :save_here_alone,
+  :save_here_alone,
+]
+
 // Makes a random change to one event's choices.
 fn Search.vary(edit self, index: Size) {
   (event, usable) = (@router.events[index], @router.usable_tanks[index])
@@ -111,13 +126,14 @@ fn Search.vary(edit self, index: Size) {
   )
 
   var choice = @choices[index][tank]
-  match @rng.below(if event.action is :fill { 3 } else { 6 }) {
-    0 => choice = Choice { moves: 0 }
-    1 => choice = Choice { moves: max_liters }
-    2 => choice.moves = @in_whole_minutes(tank, @nudged(choice.moves, most))
-    3 => choice = Choice { moves: max_liters, keeps: @nudged(choice.keeps, capacity) }
-    else => {
-      // Save in this tank alone, after emptying it, making room in it or leaving it as it is.
+  variations = if event.action is :fill { fill_variations[..] } else { empty_variations[..] }
+  match variations[@rng.below(variations.size)] {
+    :move_none => choice = Choice { moves: 0 }
+    :move_all => choice = Choice { moves: max_liters }
+    :nudge_moves => choice.moves = @in_whole_minutes(tank, @nudged(choice.moves, most))
+    :nudge_keeps => choice = Choice { moves: max_liters, keeps: @nudged(choice.keeps, capacity) }
+    :save_here_alone => {
+      // The tank is first emptied, drained enough to make room, or left as it is.
       for edit other in @choices[index] { other = Choice { moves: 0 } }
       choice = Choice { moves: max_liters, keeps: [0, capacity - most, max_liters][@rng.below(3)] }
     }
@@ -307,11 +323,19 @@ fn Search.polish(edit self) {
   for _ in 0..2 { @walk(1, (edit search, here) => search.settle(here)) }
 }
 
+// Times are counted in baths here, since a search takes about the same for each. A day that's too
+// long for two searches in the budget, with more than 35 baths, gets just one.
+const search_budget = 80
+
+// A window gets all its trials however few events it has, so even the shortest day costs this much.
+const search_overhead = 5
+
 // Pumps and steps make many plans that no one change improves, since a gain needs two baths to give
-// way at once. A short day is quick to search, so it gets several fresh starts.
+// way at once. A short day is quick to search, so it gets as many fresh starts as fit in the
+// budget.
 fn attempts(day: Day) -> Int {
   if day.tanks.all(tank => tank.flow is none and tank.step == 1) { return 1 }
-  max(80 / (day.baths.size + 5), 1)
+  max(search_budget / (day.baths.size + search_overhead), 1)
 }
 
 // Returns the best of several searches.
