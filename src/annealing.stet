@@ -90,6 +90,13 @@ fn Search.is_plainer(self, index: Size, before: [Choice]) -> Bool {
   @choices[index].count(choice => choice == usual) > before.count(choice => choice == usual)
 }
 
+// Decides by chance whether to keep a change for the worse. The loss that's risked falls to a
+// hundredth as a window's `progress` goes from 0 to 1.
+fn Search.accepts_loss(edit self, loss: F64, sweep: Sweep, progress: F64) -> Bool {
+  risk = sweep.boldness * F64(@router.typical_liters) * 0.01.pow(progress)
+  @rng.float() < (-loss / risk).exp()
+}
+
 // Anneals the choices of the window of events that begins here, and keeps the best that it finds.
 fn Search.anneal_window(edit self, here: Checkpoint, sweep: Sweep, effort: Int) {
   (first, end, trials) = (here.event, @end_after(here, sweep.width), sweep.trials * effort)
@@ -102,11 +109,10 @@ fn Search.anneal_window(edit self, here: Checkpoint, sweep: Sweep, effort: Int) 
     if @choices[index] == before { continue }
 
     score = @score(here, sweep.horizon)
-    risk = sweep.boldness * F64(@router.typical_liters) * 0.01.pow(F64(trial) / F64(trials))
     is_accepted = if score == current {
       @is_plainer(index, before)
     } else {
-      score > current or @rng.float() < ((score - current) / risk).exp()
+      score > current or @accepts_loss(current - score, sweep, F64(trial) / F64(trials))
     }
 
     if not is_accepted {
