@@ -11,15 +11,20 @@ import ./water { Liters, Mixture, Quality }
 // One figure for each limit: color, salt and temperature.
 pub type Amounts = [Int; 3]
 
-fn difference(a: Quality, b: Quality) -> Amounts {
-  [a.color - b.color, a.salt - b.salt, a.temp - b.temp]
+// A Quality in half the space. The router moves a Room about with every fill that waits for a pump.
+type Levels = [u32; 3]
+
+fn levels(quality: Quality) -> Levels { [u32(quality.color), u32(quality.salt), u32(quality.temp)] }
+
+fn difference(a: Levels, b: Levels) -> Amounts {
+  [Int(a[0]) - b[0], Int(a[1]) - b[1], Int(a[2]) - b[2]]
 }
 
 // What a bath can still take, after the lines that it has drawn so far. An allowance is how far
 // some water is from a limit, in liters times a level, and is negative beyond that limit.
 pub type Room {
-  limits: Quality,
-  fresh: Quality,
+  limits: Levels,
+  fresh: Levels,
   pub readonly unfilled: Liters,     // what's left for fresh water, if the bath draws no more
   pub readonly allowances: Amounts,  // those of the full bath, in that case
   pub readonly least_fresh: Int,     // what those lines need ahead of them, to be within the limits
@@ -27,9 +32,15 @@ pub type Room {
 
 // Returns the room in a bath that has drawn nothing yet.
 pub fn Room.new(bath: Bath, fresh: Quality) -> Room {
-  var allowances = difference(bath.limits, fresh)
+  var allowances = difference(levels(bath.limits), levels(fresh))
   for edit allowance in allowances { allowance *= bath.liters }
-  Room { limits: bath.limits, fresh, unfilled: bath.liters, allowances, least_fresh: 0 }
+  Room {
+    limits: levels(bath.limits),
+    fresh: levels(fresh),
+    unfilled: bath.liters,
+    allowances,
+    least_fresh: 0,
+  }
 }
 
 // Returns the most that the bath can still draw. It's negative if no amount of fresh water that
@@ -37,13 +48,15 @@ pub fn Room.new(bath: Bath, fresh: Quality) -> Room {
 pub fn Room.liters(self) -> Int { @unfilled - @least_fresh }
 
 // Whether the bath could take this water with nothing to dilute it.
-pub fn Room.takes_neat(self, quality: Quality) -> Bool { quality.is_within(@limits) }
+pub fn Room.takes_neat(self, quality: Quality) -> Bool {
+  quality.color <= @limits[0] and quality.salt <= @limits[1] and quality.temp <= @limits[2]
+}
 
 // Returns what a liter of fresh water adds to each allowance.
 pub fn Room.margins(self) -> Amounts { difference(@limits, @fresh) }
 
 // Returns what a liter of this water takes from each allowance, in place of a liter of fresh.
-pub fn Room.costs(self, quality: Quality) -> Amounts { difference(quality, @fresh) }
+pub fn Room.costs(self, quality: Quality) -> Amounts { difference(levels(quality), @fresh) }
 
 // Returns the room that's left after one more line.
 pub fn Room.after(self, draw: Draw) -> Room {
@@ -84,7 +97,7 @@ pub fn Room.to_raise(self, draws: [Draw], index: Size) -> Int {
   for line, draw in draws {
     // Another draw of no liters leaves the bath as it was, and so sets no new bound.
     if draw.liters == 0 and line != index { continue }
-    for limit, distance in difference(@limits, draw.quality) {
+    for limit, distance in difference(@limits, levels(draw.quality)) {
       allowances[limit] += draw.liters * distance
       cost = if line < index { margins[limit] } else { costs[limit] }
       if most * cost > allowances[limit] { most = allowances[limit] / cost }
@@ -98,8 +111,8 @@ pub fn Room.to_raise(self, draws: [Draw], index: Size) -> Int {
 pub fn Room.topped_up(self, liters: Liters) -> Mixture {
   Mixture {
     liters,
-    color: liters * @limits.color - @allowances[0],
-    salt: liters * @limits.salt - @allowances[1],
-    heat: liters * @limits.temp - @allowances[2],
+    color: liters * @limits[0] - @allowances[0],
+    salt: liters * @limits[1] - @allowances[1],
+    heat: liters * @limits[2] - @allowances[2],
   }
 }
