@@ -14,9 +14,13 @@ pub type Blender { tableau: Tableau }
 
 pub fn Blender.new() -> Blender { Blender { tableau: Tableau() } }
 
-// Sets the liters of each draw, leaving out any of under `smallest`, and puts the draws in order.
-// The bath can stop after any of them, and still be within its limits at every line.
+// Sets the liters of each draw, which start at 0, and puts the draws in order. None gets fewer than
+// `smallest`, if it gets any. The bath can stop after any of them, and still be within its limits
+// at every line.
 pub fn Blender.choose(edit self, edit draws: [Draw], room: Room, smallest: Int) {
+  // No blend can begin if every tank would spoil the bath at once.
+  if draws.all(draw => room.is_spoiled_by(draw.quality)) { return }
+
   // One tank needs no blending.
   if draws.size == 1 {
     draws[0].liters = draws[0].most

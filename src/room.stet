@@ -58,6 +58,15 @@ pub fn Room.margins(self) -> Amounts { difference(@limits, @fresh) }
 // Returns what a liter of this water takes from each allowance, in place of a liter of fresh.
 pub fn Room.costs(self, quality: Quality) -> Amounts { difference(levels(quality), @fresh) }
 
+// Whether a single liter of this water, as the next line, would put the bath beyond a limit.
+pub fn Room.is_spoiled_by(self, quality: Quality) -> Bool {
+  for limit, cost in @costs(quality) {
+    if cost > @allowances[limit] { return true }
+  }
+
+  false
+}
+
 // Returns the room that's left after one more line.
 pub fn Room.after(self, draw: Draw) -> Room {
   (unfilled, costs) = (@unfilled - draw.liters, @costs(draw.quality))
