@@ -89,8 +89,14 @@ fn Blender.solve(edit self, edit draws: [Draw], room: Room, in_order: Bool) {
 // Puts first the draws that the bath could take neat, as they came, and then the others that have
 // any liters. Returns where each of those groups ends.
 fn put_neat_first(edit draws: [Draw], room: Room) -> (Size, Size) {
-  draws.sort_by(draw => not room.takes_neat(draw.quality))
-  neat = draws.count(draw => room.takes_neat(draw.quality))
+  // This keeps their order as sort_by would, and is quicker for so few.
+  var neat = 0
+  for index in 0..draws.size {
+    if not room.takes_neat(draws[index].quality) { continue }
+    for at in reverse neat..index { draws.swap(at, at + 1) }
+    neat += 1
+  }
+
   var end = neat
   for index in neat..draws.size {
     if draws[index].liters == 0 { continue }
@@ -125,7 +131,7 @@ fn cut_to_fit(edit draws: [Draw], room: Room, smallest: Int) {
   for index in 0..draws.size {
     wanted = replace(edit draws[index].liters, 0)
     if wanted == 0 { continue }
-    liters = draws[index].rounded_down(min(wanted, room.to_raise(draws[..index + 1], index)))
+    liters = draws[index].rounded_down(room.to_raise(draws[..index + 1], index, wanted))
     if liters >= smallest { draws[index].liters = liters }
   }
 }
@@ -146,7 +152,7 @@ fn raise(edit draws: [Draw], index: Size, room: Room, smallest: Int) -> Bool {
   least = max(draw.liters + 1, smallest)
   if draw.most < least { return false }
 
-  var more = min(draw.most - draw.liters, room.to_raise(draws, index))
+  var more = room.to_raise(draws, index, draw.most - draw.liters)
   if draw.liters + more < least { return false }
   if draw.most_in_time is some(most) { more = whole_liters(spare_time(draws) * F64(most), more) }
   liters = draw.rounded_down(draw.liters + more)

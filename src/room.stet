@@ -85,8 +85,8 @@ pub fn Room.after(self, draw: Draw) -> Room {
   Room { ..self, unfilled, allowances, least_fresh }
 }
 
-// Returns how many more liters the draw at `index` could take, with the bath still within its
-// limits after every line. These draws come next, and have to be within them now.
+// Returns how many more liters the draw at `index` could take, up to `wanted`, with the bath still
+// within its limits after every line. These draws come next, and have to be within them now.
 //
 // It follows each allowance through the lines. Just before them, the bath has `total` liters less
 // fresh water than `allowances` counts on, and so lacks their margins. Each line then adds its
@@ -95,9 +95,9 @@ pub fn Room.after(self, draw: Draw) -> Room {
 // One more liter at `index` is one less of fresh water. At an earlier line that liter is simply
 // missing, which costs its margin. From `index` on, the drawn liter is there in its place. The
 // allowance at every line has to cover that cost for each added liter.
-pub fn Room.to_raise(self, draws: [Draw], index: Size) -> Int {
+pub inline fn Room.to_raise(self, draws: [Draw], index: Size, wanted: Int) -> Int {
   total = draws.sum(draw => Int(draw.liters))
-  var most = @liters() - total
+  var most = min(wanted, @liters() - total)
   if most == 0 { return 0 }
 
   (margins, costs) = (@margins(), @costs(draws[index].quality))

@@ -36,7 +36,7 @@ test "a draw can be raised by just as much as keeps every line within the limits
   // The first line has already been drawn, and the others come next.
   draws = lines.map(((liters, water)) => line(liters, water))
   raised = each(1..4)
-  lines[raised].0 += Room(target, fresh).after(draws[0]).to_raise(draws[1..], raised - 1)
+  lines[raised].0 += Room(target, fresh).after(draws[0]).to_raise(draws[1..], raised - 1, 99)
   expect is_always_within(lines, target, fresh)
 
   lines[raised].0 += 1
