@@ -7,8 +7,10 @@ Last, its tanks are given steps, and it's run once more. Every other day loses i
 """
 import collections
 import json
+import os
 import random
 import sys
+from concurrent.futures import ThreadPoolExecutor
 
 sys.dont_write_bytecode = True
 import replay
@@ -101,7 +103,7 @@ def remove_machines(day):
         del bath["machine"]
 
 
-def planned(day):
+def planned(day, seen):
     """Returns the day's report, once it has been replayed, and counts the cases that it reaches."""
     plan = Plan(day)
     seen["water saved"] += plan.water_percent > 0
@@ -131,26 +133,33 @@ def stops_at_max_temp(source, report):
     )
 
 
-seen = collections.Counter()
-for seed in range(int(sys.argv[1]) if sys.argv[1:] else 150):
-    rng = random.Random(seed)
+def check_day(seed):
+    """Returns how often its runs reached each case."""
+    rng, seen = random.Random(seed), collections.Counter()
     day = odd_day(rng)
-    left = replay.leftovers(planned(day))
+    left = replay.leftovers(planned(day, seen))
     for tank in day["tanks"]:
         tank.pop("holds", None)
         if holds := left.get(tank["name"]):
             tank["holds"] = {key: int(figure) if key == "liters" else float(figure) for key, figure in holds.items()}
-    planned(day)
+    planned(day, seen)
 
     add_machines(day, rng)
     name = rng.choice(day["machines"] + day["tanks"])["name"]
-    replay.check_sheet(name, run(day, "--sheet", name.upper()), planned(day))
+    replay.check_sheet(name, run(day, "--sheet", name.upper()), planned(day, seen))
 
     add_steps(day, rng)
     if seed % 2:
         remove_machines(day)
-    planned(day)
+    planned(day, seen)
+    return seen
+
+
+total = collections.Counter()
+with ThreadPoolExecutor(os.cpu_count()) as pool:
+    for counts in pool.map(check_day, range(int(sys.argv[1]) if sys.argv[1:] else 150)):
+        total.update(counts)
 
 # The days have to go on reaching the cases that they're here for.
-print(dict(seen))
-assert min(seen.values()) >= 5
+print(dict(total))
+assert min(total.values()) >= 5
